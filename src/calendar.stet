@@ -1,0 +1,27 @@
+// Simulated time, which is counted in minutes from midnight at the start of day 1.
+
+pub const minutes_per_day = 24 * 60
+
+pub type TimeOfDay = Int where 0 <= it < minutes_per_day
+
+// Reads a time such as "06:30".
+pub fn parse_time(text: Str) -> TimeOfDay? {
+  (hour_digits, rest) = text.cut(':')
+  minute_digits = try rest
+  if hour_digits.size != 2 or minute_digits.size != 2 { return none }
+  hour = try hour_digits.parse_digits(10)
+  minute = try minute_digits.parse_digits(10)
+  if hour < 24 and minute < 60 { TimeOfDay.of(hour * 60 + minute) } else { none }
+}
+
+pub fn format_time(time: TimeOfDay) -> Text {
+  "{(time / 60).zero_pad(2)}:{(time % 60).zero_pad(2)}"
+}
+
+test "every time of day reads back as it was written" {
+  for time in 0..minutes_per_day { expect parse_time(format_time(time)) == time }
+}
+
+test "only a real time is read" {
+  expect parse_time(each("", "6:00", "24:00", "12:60", "12", "+1:00", "12:00:00")) is none
+}

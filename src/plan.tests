@@ -1,0 +1,28 @@
+import ./samples { garden_file }
+
+// Returns why the sample garden is refused once `text` in it has been replaced.
+fn refusal(text: Str, replacement: Str) -> Text {
+  _ = parse(garden_file.replace(text, replacement)) catch e { return e.reason }
+  "accepted"
+}
+
+test "a garden file is read" {
+  plan = parse(garden_file)
+  expect plan.tap_flow == 24 and plan.hours == Hours { from: 22 * 60, until: 6 * 60 }
+  expect plan.zones.size == 5
+  expect plan.zones[1]
+    == ZonePlan { name: "bank", soil: :clay, slope: :steep, plants: :grass, area: 25, flow: 10 }
+}
+
+test "a garden that couldn't be watered is refused, with the reason" {
+  expect refusal(`"tap_flow": 24`, `"tap_flow": 14`) == "accepted"
+  expect refusal(`"tap_flow": 24`, `"tap_flow": 13`) == "lawn needs more than the tap can supply"
+  expect refusal("bank", "lawn") == "two zones are called lawn"
+  expect refusal("22:00", "24:00") == "24:00 isn't a time such as 06:30"
+  expect refusal("bank", each("main", "", "far bank")).contains("zones[1].name")
+  expect refusal(`"area": 30`, `"area": 0`).contains("zones[0].area")
+  expect refusal("sand", "peat").contains("zones[3].soil")
+  expect parse(
+    `{"tap_flow": 9, "hours": {"from": "01:00", "until": "02:00"}, "zones": []}`
+  ) fails InvalidPlan { reason: "a garden has 1 to 64 zones" }
+}

@@ -1,0 +1,31 @@
+// Requests and replies. A request is one datagram, `TOKEN TAG COMMAND`, and its reply is another,
+// which begins `TAG ok` or `TAG error`. The client picks the tag, to tell its replies apart.
+import sha256
+
+pub const max_request_size = 512
+
+pub type TokenHash = [u8; 32]
+pub type Command = plan
+
+// `command` is none if it wasn't understood.
+pub data Request { tag: Text, command: Command? }
+
+// Returns none for a datagram that gets no reply. A sender's address can be forged, so answering
+// strangers would let them flood someone else.
+pub fn parse_request(datagram: [u8], token_hash: TokenHash) -> Request? {
+  words = (try datagram.utf8()).words().list()
+  [token, tag, ..] = words[..] else return none
+  if not sha256.constant_time_eq(sha256.sha256(token), token_hash) { return none }
+  Request { tag, command: parse_command(words[2..]) }
+}
+
+fn parse_command(words: [Str]) -> Command? {
+  match words {
+    ["plan"] => :plan
+    else => none
+  }
+}
+
+pub fn ok(tag: Str, lines: [Text]) -> Text { "{tag} ok\n" + lines.map(line => "{line}\n").join("") }
+
+pub fn error(tag: Str, reason: Str) -> Text { "{tag} error {reason}\n" }

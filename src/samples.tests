@@ -1,0 +1,3 @@
+// Gardens that the tests share.
+
+pub const garden_file: Str = embed "../garden.json"
