@@ -29,11 +29,11 @@ test "plan describes the garden" {
     expect ask("plan") == """
       t ok
       tap 24 L/min, hours 22:00 to 06:00
-      lawn: 30 m2 of grass on flat loam, 14 L/min
-      bank: 25 m2 of grass on steep clay, 10 L/min
-      roses: 12 m2 of flowers on gentle loam, 6 L/min
-      beans: 12 m2 of vegetables on flat sand, 8 L/min
-      hedge: 16 m2 of shrubs on gentle clay, 4 L/min
+      lawn: 30 m2 of grass on flat loam, 14 L/min, run 20 min, soak 35 min
+      bank: 25 m2 of grass on steep clay, 10 L/min, run 6 min, soak 29 min
+      roses: 12 m2 of flowers on gentle loam, 6 L/min, run 12 min, soak 24 min
+      beans: 12 m2 of vegetables on flat sand, 8 L/min, run 17 min, soak 18 min
+      hedge: 16 m2 of shrubs on gentle clay, 4 L/min, run 22 min, soak 57 min
 
       """
   })

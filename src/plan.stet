@@ -9,11 +9,38 @@ pub type Flow = Int where 1 <= it <= 1000    // litres a minute
 pub type Area = Int where 1 <= it <= 10_000  // square metres
 pub type Name = Text where is_name(it), "must be 1 to 24 of a-z, 0-9 and -, and can't be main"
 
-pub type Soil = sand | loam | clay
-pub type Slope = flat | gentle | steep
-pub type Plants = grass | flowers | vegetables | shrubs
+// A depth of water, in nanometres, so that a minute's evaporation is still a whole number. A litre
+// on a square metre is a millimetre deep.
+pub type Depth = Int where 0 <= it <= 1_000_000_000_000
+pub const millimetre = 1_000_000
+
+// `intake` is the depth that soaks in each minute. `retention` is the part of the soil's depth that
+// can be water for the roots, in percent.
+pub table Soil | intake: Depth | retention: Int {
+  sand         | 330_000       | 7
+  loam         | 170_000       | 17
+  clay         | 70_000        | 19
+}
+
+// Water that lies deeper than `max_puddle` runs off.
+pub table Slope | max_puddle: Depth {
+  flat          | 6_000_000
+  gentle        | 4_000_000
+  steep         | 2_000_000
+}
+
+// The plants use `thirst` percent of what open water would lose, and want watering when their soil
+// is less than `refill_below` percent full.
+pub table Plants | roots_mm: Int | thirst: Int | refill_below: Int {
+  grass          | 150           | 80          | 50
+  flowers        | 200           | 90          | 55
+  vegetables     | 300           | 100         | 60
+  shrubs         | 500           | 50          | 40
+}
 
 pub data ZonePlan { name: Name, soil: Soil, slope: Slope, plants: Plants, area: Area, flow: Flow }
+  where flow * millimetre / area <= soil.intake + slope.max_puddle,
+    "has so much flow for its area that a minute's water would run off"
 
 // The hours may run past midnight. If both times are the same, they last all day.
 pub data Hours { from: TimeOfDay, until: TimeOfDay }
@@ -25,6 +52,31 @@ fn is_name(text: Str) -> Bool {
   1 <= text.size <= 24
     and text != "main"
     and text.bytes.all(byte => byte is 'a'..='z' | '0'..='9' | '-')
+}
+
+// ## Runs and soaks
+
+const longest_run = 30
+const shortest_soak = 10
+
+// The depth that the zone's sprinklers put down each minute.
+pub fn ZonePlan.sprinkle(self) -> Depth { @flow * millimetre / @area }
+
+// The depth that its soil can keep for the roots.
+pub fn ZonePlan.capacity(self) -> Depth { @plants.roots_mm * millimetre * @soil.retention / 100 }
+
+// How much deeper the puddle gets in each minute of a run.
+fn ZonePlan.puddle_growth(self) -> Depth { max(@sprinkle() - @soil.intake, 0) }
+
+// The most minutes that the zone can run before water would run off.
+pub fn ZonePlan.run_minutes(self) -> Int {
+  growth = @puddle_growth()
+  if growth == 0 { longest_run } else { min(@slope.max_puddle / growth, longest_run) }
+}
+
+// The minutes that a whole run's puddle takes to soak in.
+pub fn ZonePlan.soak_minutes(self) -> Int {
+  max((@run_minutes() * @puddle_growth()).ceil_div(@soil.intake), shortest_soak)
 }
 
 // ## The garden file

@@ -21,8 +21,19 @@ test "a garden that couldn't be watered is refused, with the reason" {
   expect refusal("22:00", "24:00") == "24:00 isn't a time such as 06:30"
   expect refusal("bank", each("main", "", "far bank")).contains("zones[1].name")
   expect refusal(`"area": 30`, `"area": 0`).contains("zones[0].area")
+  expect refusal(`"area": 30`, `"area": 2`).contains("a minute's water would run off")
   expect refusal("sand", "peat").contains("zones[3].soil")
   expect parse(
     `{"tap_flow": 9, "hours": {"from": "01:00", "until": "02:00"}, "zones": []}`
   ) fails InvalidPlan { reason: "a garden has 1 to 64 zones" }
+}
+
+test "clay and slopes get shorter runs, and clay soaks for longer" {
+  lawn = ZonePlan { name: "lawn", soil: :loam, slope: :flat, plants: :grass, area: 20, flow: 12 }
+  zones = [lawn, ZonePlan { ..lawn, slope: :steep }, ZonePlan { ..lawn, soil: :clay }]
+  expect zones.map(zone => (zone.run_minutes(), zone.soak_minutes()))
+    == [(13, 33), (4, 11), (11, 84)]
+
+  drip = ZonePlan { ..lawn, flow: 1 }
+  expect drip.run_minutes() == 30 and drip.soak_minutes() == 10
 }

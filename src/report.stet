@@ -8,9 +8,9 @@ pub fn plan_lines(garden_plan: Plan) -> List<Text> {
     "tap {tap_flow} L/min, hours {format_time(hours.from)} to {format_time(hours.until)}",
   ]
   for zone in zones {
-    lines.push(
-      "{zone.name}: {zone.area} m2 of {zone.plants} on {zone.slope} {zone.soil}, {zone.flow} L/min"
-    )
+    site = "{zone.area} m2 of {zone.plants} on {zone.slope} {zone.soil}"
+    cycle = "run {zone.run_minutes()} min, soak {zone.soak_minutes()} min"
+    lines.push("{zone.name}: {site}, {zone.flow} L/min, {cycle}")
   }
 
   lines
