@@ -2,7 +2,12 @@
 
 pub const minutes_per_day = 24 * 60
 
+pub type Minute = Int where it >= 0
 pub type TimeOfDay = Int where 0 <= it < minutes_per_day
+
+pub fn day_of(minute: Minute) -> Int { minute / minutes_per_day + 1 }
+
+pub fn time_of(minute: Minute) -> TimeOfDay { minute % minutes_per_day }
 
 // Reads a time such as "06:30".
 pub fn parse_time(text: Str) -> TimeOfDay? {
