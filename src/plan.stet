@@ -47,6 +47,10 @@ pub data Hours { from: TimeOfDay, until: TimeOfDay }
 
 pub data Plan { tap_flow: Flow, hours: Hours, zones: List<ZonePlan> }
 
+pub fn Hours.permit(self, time: TimeOfDay) -> Bool {
+  if @from < @until { @from <= time < @until } else { time >= @from or time < @until }
+}
+
 // In a command, "main" stands for the main valve.
 fn is_name(text: Str) -> Bool {
   1 <= text.size <= 24

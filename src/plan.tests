@@ -37,3 +37,10 @@ test "clay and slopes get shorter runs, and clay soaks for longer" {
   drip = ZonePlan { ..lawn, flow: 1 }
   expect drip.run_minutes() == 30 and drip.soak_minutes() == 10
 }
+
+test "the hours include their start but not their end, and can pass midnight" {
+  times = [0, 299, 300, 599, 600, 1439]
+  expect times.filter(time => Hours { from: 300, until: 600 }.permit(time)) == [300, 599]
+  expect times.filter(time => Hours { from: 600, until: 300 }.permit(time)) == [0, 299, 600, 1439]
+  expect times.all(time => Hours { from: 300, until: 300 }.permit(time))
+}

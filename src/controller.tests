@@ -1,0 +1,47 @@
+import ./calendar { minutes_per_day }
+import ./samples { sample_plan }
+
+const heat = Weather { sky: :hot, rain: 0, evaporation: 10_000 }
+const drizzle = Weather { sky: :showers, rain: 1000, evaporation: 0 }
+
+fn Controller.open_names(self) -> List<Text> {
+  @zones.filter(zone => zone.is_open(@now)).map(zone => zone.plan.name)
+}
+
+// Returns the sample garden's controller, in the first minute that it has two zones open.
+fn busy_controller() -> Controller {
+  var controller = Controller.new(sample_plan())
+  while controller.open_names().size < 2 { controller.tick(heat) }
+  controller
+}
+
+test "one zone runs while another soaks" {
+  var controller = busy_controller(), turns = List<Text>()
+  for _ in 0..120 {
+    before = controller.open_names()
+    controller.tick(heat)
+    turns.append(controller.open_names().filter(name => not before.has(name)))
+  }
+
+  expect turns == ["roses", "bank", "lawn", "roses", "bank", "roses", "bank", "roses"]
+}
+
+test "rain stops the watering until it's over" {
+  var controller = busy_controller()
+  for _ in 0..60 {
+    controller.tick(drizzle)
+    expect controller.open_names().is_empty()
+  }
+
+  controller.tick(heat)
+  expect controller.open_names().size == 1
+}
+
+test "the sample garden stays moist all summer" {
+  seed = each(1..=5)
+  var controller = Controller.new(sample_plan())
+  for minute in 0..90 * minutes_per_day {
+    controller.tick(weather.at(seed, minute))
+    expect controller.zones.all(zone => zone.ground.moisture(zone.plan) >= 20)
+  }
+}

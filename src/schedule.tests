@@ -1,0 +1,34 @@
+import ./ground { Ground }
+import ./plan { ZonePlan }
+
+const now = 1000
+
+// A dry zone that runs for 20 minutes, and soaks for 35.
+fn dry_zone(flow: Flow, run_ends: Minute) -> Zone {
+  area = flow * 30 / 14
+  plan = ZonePlan { name: "z", soil: :loam, slope: :flat, plants: :grass, area, flow }
+  Zone { plan, ground: Ground { in_soil: 0 }, run_ends, is_thirsty: true }
+}
+
+test "the zone that has waited longest goes first" {
+  expect next_run([dry_zone(7, 900), dry_zone(7, 800), dry_zone(7, 800)], 20, now)
+    == Run { zone: 1, minutes: 20 }
+}
+
+test "a zone waits out its soak, and isn't watered unless it's thirsty" {
+  expect next_run([dry_zone(7, now - 34)], 20, now) is none
+  expect next_run([dry_zone(7, now - 35)], 20, now) is not none
+  expect next_run([Zone { ..dry_zone(7, 0), is_thirsty: false }], 20, now) is none
+}
+
+test "a zone can take the last litre of the tap, and no more" {
+  zones = [dry_zone(14, now + 5), dry_zone(7, 0)]
+  expect next_run(zones, 21, now)?.zone == 1
+  expect next_run(zones, 20, now) is none
+}
+
+test "a small zone goes ahead of a large one only if that doesn't hold it up" {
+  waiting = [dry_zone(14, 0), dry_zone(7, 500)]
+  expect next_run(waiting + [dry_zone(7, now + 20)], 20, now)?.zone == 1
+  expect next_run(waiting + [dry_zone(7, now + 19)], 20, now) is none
+}

@@ -1,0 +1,32 @@
+// What the controller knows about one zone.
+import ./calendar { Minute }
+import ./ground { Ground }
+import ./plan { Depth, ZonePlan }
+import ./weather { Weather }
+
+// The valve is open until `run_ends`, and the soak is counted from then. A zone is thirsty from
+// when its plants want water until its soil is full, which usually takes several runs.
+pub data Zone { plan: ZonePlan, ground: Ground, run_ends: Minute = 0, is_thirsty: Bool = false }
+
+pub fn Zone.new(plan: ZonePlan) -> Zone { Zone { plan, ground: Ground.new(plan) } }
+
+pub fn Zone.is_open(self, now: Minute) -> Bool { now < @run_ends }
+
+pub fn Zone.has_soaked(self, now: Minute) -> Bool { now - @run_ends >= @plan.soak_minutes() }
+
+pub fn Zone.close(edit self, now: Minute) { @run_ends = min(@run_ends, now) }
+
+pub fn Zone.next_run_minutes(self) -> Int {
+  min(@plan.run_minutes(), @ground.minutes_to_fill(@plan))
+}
+
+pub fn Zone.pass_minute(edit self, sprinkled: Depth, weather: Weather) {
+  @ground.pass_minute(@plan, sprinkled + weather.rain, weather.evaporation)
+  if @ground.moisture(@plan) < @plan.plants.refill_below { @is_thirsty = true }
+  if @ground.minutes_to_fill(@plan) == 0 { @is_thirsty = false }
+}
+
+// The litres a minute that the open zones ask for.
+pub fn demand(zones: [Zone], now: Minute) -> Int {
+  zones.sum(zone => if zone.is_open(now) { zone.plan.flow } else { 0 })
+}
