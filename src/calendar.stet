@@ -23,6 +23,23 @@ pub fn format_time(time: TimeOfDay) -> Text {
   "{(time / 60).zero_pad(2)}:{(time % 60).zero_pad(2)}"
 }
 
+pub fn format_minute(minute: Minute) -> Text {
+  "day {day_of(minute)} {format_time(time_of(minute))}"
+}
+
+// Reads a day's number and a time, such as "3" and "06:30".
+pub fn parse_minute(day: Str, time: Str) -> Minute? {
+  number = try day.parse_digits(10)
+  midnight = try (number - 1).checked_mul(minutes_per_day)
+  Minute.of(try midnight.checked_add(try parse_time(time)))
+}
+
+test "days are counted from 1" {
+  expect parse_minute("3", "06:30").map(minute => format_minute(minute)) == "day 3 06:30"
+  expect parse_minute("1", "00:00") == 0
+  expect parse_minute(each("0", "-1", "x", "9223372036854775807"), "23:59") is none
+}
+
 test "every time of day reads back as it was written" {
   for time in 0..minutes_per_day { expect parse_time(format_time(time)) == time }
 }

@@ -1,4 +1,5 @@
 // The controller, which decides once a minute which valves are open.
+import server/store
 import ./calendar { Minute }
 import ./plan { Flow, Hours, Plan }
 import ./schedule
@@ -12,9 +13,15 @@ pub type Controller {
   pub readonly now: Minute = 0,
 }
 
+pub Controller is store.Row
+
 pub fn Controller.new(garden_plan: Plan) -> Controller {
   Plan { tap_flow, hours, zones } = garden_plan
   Controller { tap_flow, hours, zones: zones.map(zone => Zone.new(zone)) }
+}
+
+pub fn Controller.plan(self) -> Plan {
+  Plan { tap_flow: @tap_flow, hours: @hours, zones: @zones.map(zone => zone.plan) }
 }
 
 // Ends the current minute, which had this weather, and sets the valves for the next.

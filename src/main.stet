@@ -6,14 +6,24 @@ import io
 import net
 import serving
 import settings
+import system
 import tasks
 import server/config
+import server/rules
+import server/saved_state
 import ./plan { Plan }
+import ./protocol { TokenHash }
 import ./serve
+import ./state { database }
+
+type Speed = Int where 0 <= it <= 1440
 
 data Options is cli.Cli {
   listen: net.Address,  // where requests arrive
   garden: cli.File,     // the JSON file that describes the garden
+  data: cli.File?,      // the folder that the simulation is saved in (data by default)
+  speed: Speed = 1,     // simulated minutes a second, or 0 to move only by skip
+  seed: Int = 1,        // chooses a new garden's weather
 }
 
 fn read_plan(file: cli.File) -> Plan {
@@ -21,20 +31,51 @@ fn read_plan(file: cli.File) -> Plan {
   plan.parse(contents) catch e { fail settings.invalid("--garden", "{e.reason}") }
 }
 
-// The exit code is 2 for a bad setting, and 1 for any other failure.
-fn main() {
-  options = cli.read<Options>("garden")
-  token_hash = config.secret_hash("GARDEN_TOKEN")
-  garden_plan = read_plan(options.garden)
-  _serving = serving.begin()
+// Moves the simulation on once a second, until it's canceled. While nothing can be saved, simulated
+// time stands still.
+fn run_clock(speed: Speed) {
+  while tasks.sleep(1s) is :woke {
+    if speed == 0 { continue }
+    database.change(rules.no_caller(), (state, _) => state.pass_minutes(speed)) catch e {
+      Log.line("the garden couldn't be saved: {e}")
+    }
+  }
+}
+
+fn run_server(options: Options, token_hash: TokenHash) {
   socket = net.listen_udp(options.listen.host, options.listen.port)
   Console.line("listening on {options.listen}")
   was_told_to_stop = tasks.cancel_when(
     () => {
-      serve.answer_requests(socket, token_hash, garden_plan)
+      tasks.cancel_when(
+        () => serve.answer_requests(socket, token_hash),
+        () => run_clock(options.speed),
+      )
       tasks.is_canceled()
     },
     () => { _ = Signal.wait_for_term() },
   )
   if not was_told_to_stop { fail error.other("the socket failed") }
+}
+
+// The exit code is 2 for a bad setting, 3 if the data is in use, 4 if it's damaged, and 1 for any
+// other failure.
+fn main() {
+  system.private_file_modes()
+  options = cli.read<Options>("garden")
+  token_hash = config.secret_hash("GARDEN_TOKEN")
+  garden_plan = read_plan(options.garden)
+  folder: Path = options.data?.path() else "data"
+  _serving = serving.begin()
+  with saved_state.Store = database.open_in(folder) {
+    if not database.state().has_garden() {
+      database.change(rules.no_caller(), (state, _) => state.plant(garden_plan, options.seed))
+    }
+
+    if database.state().garden().controller.plan() != garden_plan {
+      fail settings.invalid("--garden", "another garden is saved there, so choose a new --data")
+    }
+
+    database.upkeep().run(() => run_server(options, token_hash))
+  }
 }

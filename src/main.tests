@@ -1,5 +1,8 @@
 // These tests run the real main on a simulated network, disk and clock.
-import server/scenarios { checkpoint, send_sigterm, start, udp_connect_to, write_bytes, write_file }
+import server/scenarios {
+  checkpoint, power_loss, send_sigterm, set_disk_fault, start, udp_connect_to, wait, write_bytes,
+  write_file,
+}
 import ./protocol
 import ./samples { garden_file }
 
@@ -7,10 +10,20 @@ with scenarios
 
 const token = "0123456789abcdef"
 
-fn with_server(scenario: fn()) {
+fn with_server(scenario: fn()) { with_server_at("0", scenario) }
+
+fn with_server_at(speed: Str, scenario: fn()) {
   scenarios.run(
     main,
-    settings: ["GARDEN_TOKEN={token}", "--listen", "127.0.0.1:8090", "--garden", "garden.json"],
+    settings: [
+      "GARDEN_TOKEN={token}",
+      "--listen",
+      "127.0.0.1:8090",
+      "--garden",
+      "garden.json",
+      "--speed",
+      speed,
+    ],
     files: [("garden.json", garden_file)],
     scenario,
   )
@@ -66,5 +79,61 @@ test "it stops when it's told to, and won't start on a bad garden file" {
     start([])
     expect since.exit_codes() == [0, 2]
     expect since.was_logged("two zones are called lawn")
+  })
+}
+
+test "status shows the weather, the tap and each zone" {
+  with_server(() => {
+    expect ask("skip 1 22:10") == "t ok\nday 1 22:10\n"
+    expect ask("status") == """
+      t ok
+      day 1 22:10, sunny
+      asking 20 of 24 L/min
+      lawn: 42% moist, watering for 10 min
+      bank: 40% moist, soaking for 26 min
+      roses: 45% moist, watering for 9 min
+      beans: 36% moist, waiting
+      hedge: 41% moist, idle
+
+      """
+  })
+}
+
+test "a skip that's repeated or late changes nothing, and one that's too far is refused" {
+  with_server(() => {
+    expect ask("skip 32 00:00") == "t error that's more than 30 days ahead\n"
+    expect ask("skip 31 00:00") == "t ok\nday 31 00:00\n"
+    expect ask("skip 31 00:00") == "t ok\nday 31 00:00\n"
+    expect ask("skip 2 00:00") == "t ok\nday 31 00:00\n"
+  })
+}
+
+test "the clock runs at its speed, and stands still while nothing can be saved" {
+  with_server_at("60", () => {
+    wait(3.2s)
+    expect ask("status").contains("day 1 03:00")
+
+    set_disk_fault(:full)
+    wait(3s)
+    expect ask("status").contains("day 1 03:00")
+
+    set_disk_fault(:ok)
+    expect scenarios.becomes_true(10s, () => ask("status").contains("day 1 05:00"))
+  })
+}
+
+test "it carries on where it was after a power loss, but not with another garden" {
+  with_server(() => {
+    _ = ask("skip 1 22:10")
+    before = ask("status")
+    power_loss()
+    start([])
+    expect ask("status") == before
+
+    since = checkpoint()
+    send_sigterm()
+    write_file("garden.json", garden_file.replace("bank", "verge"))
+    start([])
+    expect since.exit_codes() == [0, 2] and since.was_logged("another garden is saved")
   })
 }

@@ -1,11 +1,12 @@
 // Requests and replies. A request is one datagram, `TOKEN TAG COMMAND`, and its reply is another,
 // which begins `TAG ok` or `TAG error`. The client picks the tag, to tell its replies apart.
 import sha256
+import ./calendar { Minute }
 
 pub const max_request_size = 512
 
 pub type TokenHash = [u8; 32]
-pub type Command = plan
+pub type Command = plan | status | skip(to: Minute)
 
 // `command` is none if it wasn't understood.
 pub data Request { tag: Text, command: Command? }
@@ -22,6 +23,8 @@ pub fn parse_request(datagram: [u8], token_hash: TokenHash) -> Request? {
 fn parse_command(words: [Str]) -> Command? {
   match words {
     ["plan"] => :plan
+    ["status"] => :status
+    ["skip", day, time] => :skip(try calendar.parse_minute(day, time))
     else => none
   }
 }

@@ -1,18 +1,17 @@
 // Answers each datagram that arrives.
 import net
 import tasks
-import ./plan { Plan }
-import ./protocol { TokenHash }
-import ./report
+import ./commands
+import ./protocol { Request, TokenHash }
 
 data Datagram { sender: net.Peer, bytes: List<u8> }
 
 // Returns when it's canceled, or if the socket fails.
-pub fn answer_requests(socket: net.Socket, token_hash: TokenHash, garden_plan: Plan) {
+pub fn answer_requests(socket: net.Socket, token_hash: TokenHash) {
   tasks.workers<Datagram>(
     limits: tasks.request_limits,
     () => next_datagram(socket),
-    datagram => answer(socket, token_hash, garden_plan, datagram),
+    datagram => answer(socket, token_hash, datagram),
   )
 }
 
@@ -25,12 +24,13 @@ fn next_datagram(socket: net.Socket) -> tasks.Next<Datagram> {
   }
 }
 
-fn answer(socket: net.Socket, token_hash: TokenHash, garden_plan: Plan, datagram: Datagram) {
+fn answer(socket: net.Socket, token_hash: TokenHash, datagram: Datagram) {
   request = protocol.parse_request(datagram.bytes, token_hash) else return
-  reply = match request.command {
-    some(:plan) => protocol.ok(request.tag, report.plan_lines(garden_plan))
-    none => protocol.error(request.tag, "that isn't a command")
-  }
+  _ = Udp.reply(socket, datagram.sender, reply_to(request))  // If it's lost, the client asks again.
+}
 
-  _ = Udp.reply(socket, datagram.sender, reply)  // If it's lost, the client asks again.
+fn reply_to(request: Request) -> Text {
+  command = request.command else return protocol.error(request.tag, "that isn't a command")
+  lines = commands.run(command) catch refusal { return protocol.error(request.tag, refusal.reason) }
+  protocol.ok(request.tag, lines)
 }

@@ -12,7 +12,9 @@ pub fn Zone.new(plan: ZonePlan) -> Zone { Zone { plan, ground: Ground.new(plan) 
 
 pub fn Zone.is_open(self, now: Minute) -> Bool { now < @run_ends }
 
-pub fn Zone.has_soaked(self, now: Minute) -> Bool { now - @run_ends >= @plan.soak_minutes() }
+pub fn Zone.soak_ends(self) -> Minute { @run_ends + @plan.soak_minutes() }
+
+pub fn Zone.has_soaked(self, now: Minute) -> Bool { now >= @soak_ends() }
 
 pub fn Zone.close(edit self, now: Minute) { @run_ends = min(@run_ends, now) }
 

@@ -1,0 +1,24 @@
+// Carries out the sitter's commands.
+import error
+import server/rules
+import ./calendar { format_minute }
+import ./protocol { Command }
+import ./report
+import ./state { Refusal, State, database }
+
+// Returns the lines of the reply. A change is on disk by then.
+pub fn run(command: Command) -> List<Text> fails Refusal {
+  match command {
+    :plan => report.plan_lines(database.state().garden().controller.plan())
+    :status => report.status_lines(database.state().garden())
+    :skip(to) => [change(state => format_minute(state.skip(to)))]
+  }
+}
+
+// Every command can safely be repeated, so it doesn't matter whether a failed save took effect.
+fn change(make: pure fn(edit State) -> Text fails Refusal) -> Text fails Refusal {
+  database.change(rules.no_caller(), (state, _) => make(edit state)) catch error.Error(e) {
+    Log.line("a command couldn't be saved: {e}")
+    fail Refusal { reason: "that may not have been saved, so send it again" }
+  }
+}
