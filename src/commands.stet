@@ -11,12 +11,23 @@ pub fn run(command: Command) -> List<Text> fails Refusal {
   match command {
     :plan => report.plan_lines(database.state().garden().controller.plan())
     :status => report.status_lines(database.state().garden())
-    :skip(to) => [change(state => format_minute(state.skip(to)))]
+    :skip(to) => {
+      change(state => state.skip(to))
+      [format_minute(database.state().garden().controller.now)]
+    }
+    :set_pipe(zone, pipe) => {
+      change(state => state.set_pipe(zone, pipe))
+      []
+    }
+    :set_main_leaking(is_leaking) => {
+      change(state => state.set_main_leaking(is_leaking))
+      []
+    }
   }
 }
 
 // Every command can safely be repeated, so it doesn't matter whether a failed save took effect.
-fn change(make: pure fn(edit State) -> Text fails Refusal) -> Text fails Refusal {
+fn change(make: pure fn(edit State) fails Refusal) fails Refusal {
   database.change(rules.no_caller(), (state, _) => make(edit state)) catch error.Error(e) {
     Log.line("a command couldn't be saved: {e}")
     fail Refusal { reason: "that may not have been saved, so send it again" }

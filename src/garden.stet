@@ -1,12 +1,21 @@
 // The simulation, which joins the controller to the made-up world around it.
+import random
 import ./controller { Controller }
+import ./meter { Reading }
 import ./plan { Plan }
+import ./plumbing { Plumbing }
 import ./weather { Weather }
 
-pub data Garden { controller: Controller, seed: Int }
+pub data Garden { controller: Controller, plumbing: Plumbing, seed: Int }
 
 pub fn Garden.new(plan: Plan, seed: Int) -> Garden {
-  Garden { controller: Controller.new(plan), seed }
+  Garden { controller: Controller.new(plan), plumbing: Plumbing.new(plan.zones.size), seed }
+}
+
+pub fn Garden.reading(self) -> Reading {
+  // The weather has the seed's positive streams.
+  var rng = random.stream(@seed, -@controller.now)
+  @plumbing.reading(@controller, rng.between(-meter.max_error, meter.max_error))
 }
 
 pub fn Garden.weather(self) -> Weather { weather.at(@seed, @controller.now) }

@@ -88,7 +88,7 @@ test "status shows the weather, the tap and each zone" {
     expect ask("status") == """
       t ok
       day 1 22:10, sunny
-      asking 20 of 24 L/min
+      asking 20 of 24 L/min, meter 19.9 L/min
       lawn: 42% moist, watering for 10 min
       bank: 40% moist, soaking for 26 min
       roses: 45% moist, watering for 9 min
@@ -135,5 +135,18 @@ test "it carries on where it was after a power loss, but not with another garden
     write_file("garden.json", garden_file.replace("bank", "verge"))
     start([])
     expect since.exit_codes() == [0, 2] and since.was_logged("another garden is saved")
+  })
+}
+
+// With this seed, the meter reads 0.1 L/min low at 22:10.
+test "a pipe can be broken and mended, and the meter shows it" {
+  with_server(() => {
+    _ = ask("skip 1 22:10")
+    expect ask("pipe roses burst") == "t ok\n"
+    expect ask("status").contains("meter 28.9 L/min")
+    expect ask("pipe roses sound") == "t ok\n" and ask("pipe main leaking") == "t ok\n"
+    expect ask("status").contains("meter 22.9 L/min")
+    expect ask("pipe pond burst") == "t error there's no such zone\n"
+    expect ask("pipe roses leaking") == "t error that isn't a command\n"
   })
 }

@@ -2,11 +2,18 @@
 // which begins `TAG ok` or `TAG error`. The client picks the tag, to tell its replies apart.
 import sha256
 import ./calendar { Minute }
+import ./plumbing { Pipe }
 
 pub const max_request_size = 512
 
 pub type TokenHash = [u8; 32]
-pub type Command = plan | status | skip(to: Minute)
+
+pub type Command =
+  | plan
+  | status
+  | skip(to: Minute)
+  | set_pipe(zone: Text, Pipe)
+  | set_main_leaking(Bool)
 
 // `command` is none if it wasn't understood.
 pub data Request { tag: Text, command: Command? }
@@ -25,6 +32,9 @@ fn parse_command(words: [Str]) -> Command? {
     ["plan"] => :plan
     ["status"] => :status
     ["skip", day, time] => :skip(try calendar.parse_minute(day, time))
+    ["pipe", "main", "leaking"] => :set_main_leaking(true)
+    ["pipe", "main", "sound"] => :set_main_leaking(false)
+    ["pipe", zone, pipe] => :set_pipe(zone, try Pipe.from_name(pipe))
     else => none
   }
 }

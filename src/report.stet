@@ -1,6 +1,7 @@
 // The lines that the sitter reads.
 import ./calendar { Minute, format_minute, format_time }
 import ./garden { Garden }
+import ./meter
 import ./plan { Plan }
 import ./zone { Zone, demand }
 
@@ -24,7 +25,7 @@ pub fn status_lines(garden: Garden) -> List<Text> {
   flow = demand(controller.zones, controller.now)
   var lines: List<Text> = [
     "{format_minute(controller.now)}, {if weather.rain > 0 { "raining" } else { weather.sky.name }}",
-    "asking {flow} of {controller.tap_flow} L/min",
+    "asking {flow} of {controller.tap_flow} L/min, meter {meter.format(garden.reading())}",
   ]
   for zone in controller.zones {
     moisture = zone.ground.moisture(zone.plan)

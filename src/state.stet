@@ -4,6 +4,7 @@ import server/store
 import ./calendar { Minute }
 import ./garden { Garden }
 import ./plan { Plan }
+import ./plumbing { Pipe }
 
 // Other changes wait for a skip, so it has to be quick.
 const max_skip_days = 30
@@ -33,19 +34,36 @@ pub fn State.plant(edit self, plan: Plan, seed: Int) {
 
 pub fn State.garden(self) -> read Garden { @planted else panic("main plants the garden") }
 
-pub fn State.pass_minutes(edit self, count: Int) {
+fn State.garden_to_edit(edit self) -> edit Garden {
   edit garden = @planted else panic("main plants the garden")
+  garden
+}
+
+fn State.zone_called(self, name: Str) -> Size {
+  @garden().controller.zones.find_where(zone => zone.plan.name == name)
+    else fail Refusal { reason: "there's no such zone" }
+}
+
+pub fn State.set_pipe(edit self, zone: Str, pipe: Pipe) {
+  at = @zone_called(zone)
+  @garden_to_edit().plumbing.pipes[at] = pipe
+}
+
+pub fn State.set_main_leaking(edit self, is_leaking: Bool) {
+  @garden_to_edit().plumbing.is_main_leaking = is_leaking
+}
+
+pub fn State.pass_minutes(edit self, count: Int) {
+  edit garden = @garden_to_edit()
   for _ in 0..count { garden.pass_minute() }
 }
 
-// Returns the time afterward. A time that has already come changes nothing, so a datagram that
-// arrives twice does no harm.
-pub fn State.skip(edit self, to: Minute) -> Minute {
+// A time that has already come changes nothing, so a datagram that arrives twice does no harm.
+pub fn State.skip(edit self, to: Minute) {
   ahead = to - @garden().controller.now
   if ahead > max_skip_days * calendar.minutes_per_day {
     fail Refusal { reason: "that's more than {max_skip_days} days ahead" }
   }
 
   @pass_minutes(ahead)
-  @garden().controller.now
 }
