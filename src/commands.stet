@@ -3,14 +3,20 @@ import error
 import server/rules
 import ./calendar { format_minute }
 import ./protocol { Command }
+import ./refusal { Refusal }
 import ./report
-import ./state { Refusal, State, database }
+import ./state { State, database }
 
 // Returns the lines of the reply. A change is on disk by then.
 pub fn run(command: Command) -> List<Text> fails Refusal {
   match command {
     :plan => report.plan_lines(database.state().garden().controller.plan())
     :status => report.status_lines(database.state().garden())
+    :alerts(seen) => report.alert_lines(database.state().alerts, seen)
+    :reset(valve, answered) => {
+      change(state => state.reset(valve, answered))
+      []
+    }
     :skip(to) => {
       change(state => state.skip(to))
       [format_minute(database.state().garden().controller.now)]
@@ -30,6 +36,6 @@ pub fn run(command: Command) -> List<Text> fails Refusal {
 fn change(make: pure fn(edit State) fails Refusal) fails Refusal {
   database.change(rules.no_caller(), (state, _) => make(edit state)) catch error.Error(e) {
     Log.line("a command couldn't be saved: {e}")
-    fail Refusal { reason: "that may not have been saved, so send it again" }
+    fail Refusal.maybe_unsaved
   }
 }

@@ -8,10 +8,17 @@ fn Controller.open_names(self) -> List<Text> {
   @zones.filter(zone => zone.is_open(@now)).map(zone => zone.plan.name)
 }
 
+// Ticks with just the reading that the controller expects.
+fn Controller.tick_soundly(edit self, weather: Weather) {
+  var alerts = Alerts.new()
+  @tick(demand(@zones, @now) * meter.litre, weather, edit alerts)
+  expect alerts.latest == 0
+}
+
 // Returns the sample garden's controller, in the first minute that it has two zones open.
 fn busy_controller() -> Controller {
   var controller = Controller.new(sample_plan())
-  while controller.open_names().size < 2 { controller.tick(heat) }
+  while controller.open_names().size < 2 { controller.tick_soundly(heat) }
   controller
 }
 
@@ -19,7 +26,7 @@ test "one zone runs while another soaks" {
   var controller = busy_controller(), turns = List<Text>()
   for _ in 0..120 {
     before = controller.open_names()
-    controller.tick(heat)
+    controller.tick_soundly(heat)
     turns.append(controller.open_names().filter(name => not before.has(name)))
   }
 
@@ -29,11 +36,11 @@ test "one zone runs while another soaks" {
 test "rain stops the watering until it's over" {
   var controller = busy_controller()
   for _ in 0..60 {
-    controller.tick(drizzle)
+    controller.tick_soundly(drizzle)
     expect controller.open_names().is_empty()
   }
 
-  controller.tick(heat)
+  controller.tick_soundly(heat)
   expect controller.open_names().size == 1
 }
 
@@ -41,7 +48,16 @@ test "the sample garden stays moist all summer" {
   seed = each(1..=5)
   var controller = Controller.new(sample_plan())
   for minute in 0..90 * minutes_per_day {
-    controller.tick(weather.at(seed, minute))
+    controller.tick_soundly(weather.at(seed, minute))
     expect controller.zones.all(zone => zone.ground.moisture(zone.plan) >= 20)
+  }
+}
+
+test "even a trickle with every zone closed shuts the main valve, and nothing opens after it" {
+  var controller = Controller.new(sample_plan()), alerts = Alerts.new()
+  controller.tick(1, heat, edit alerts)
+  for _ in 0..2 * minutes_per_day {
+    controller.tick_soundly(heat)
+    expect controller.main_valve == :shut(1) and controller.open_names().is_empty()
   }
 }

@@ -1,15 +1,21 @@
 // The simulation, which joins the controller to the made-up world around it.
 import random
+import ./alerts { Alerts }
 import ./controller { Controller }
 import ./meter { Reading }
 import ./plan { Plan }
 import ./plumbing { Plumbing }
+import ./refusal { Refusal }
 import ./weather { Weather }
 
 pub data Garden { controller: Controller, plumbing: Plumbing, seed: Int }
 
 pub fn Garden.new(plan: Plan, seed: Int) -> Garden {
   Garden { controller: Controller.new(plan), plumbing: Plumbing.new(plan.zones.size), seed }
+}
+
+pub fn Garden.zone_called(self, name: Str) -> Size {
+  @controller.zones.find_where(zone => zone.plan.name == name) else fail Refusal.no_such_zone
 }
 
 pub fn Garden.reading(self) -> Reading {
@@ -20,4 +26,6 @@ pub fn Garden.reading(self) -> Reading {
 
 pub fn Garden.weather(self) -> Weather { weather.at(@seed, @controller.now) }
 
-pub fn Garden.pass_minute(edit self) { @controller.tick(@weather()) }
+pub fn Garden.pass_minute(edit self, edit alerts: Alerts) {
+  @controller.tick(@reading(), @weather(), edit alerts)
+}

@@ -89,6 +89,7 @@ test "status shows the weather, the tap and each zone" {
       t ok
       day 1 22:10, sunny
       asking 20 of 24 L/min, meter 19.9 L/min
+      main: open
       lawn: 42% moist, watering for 10 min
       bank: 40% moist, soaking for 26 min
       roses: 45% moist, watering for 9 min
@@ -148,5 +149,104 @@ test "a pipe can be broken and mended, and the meter shows it" {
     expect ask("status").contains("meter 22.9 L/min")
     expect ask("pipe pond burst") == "t error there's no such zone\n"
     expect ask("pipe roses leaking") == "t error that isn't a command\n"
+  })
+}
+
+test "a leak or a stuck valve shuts the main, and a late copy of a reset doesn't open it" {
+  with_server(() => {
+    expect ask("alerts 0") == "t ok\n"
+    _ = ask("pipe hedge stuck")
+    _ = ask("skip 1 23:00")
+    expect ask("status").contains("meter 0.0 L/min\nmain: shut until reset (alert 1)\n")
+
+    expect ask("reset main 1") == "t ok\n" and ask("reset main 1") == "t ok\n"
+    _ = ask("skip 1 23:05")
+    expect ask("reset main 1") == "t error it was shut off by alert 3\n"
+    expect ask("alerts 0") == """
+      t ok
+      1 day 1 00:01 leak main: 4.1 L/min with every zone closed, shut until reset
+      2 day 1 23:00 reset main
+      3 day 1 23:01 leak main: 4.1 L/min with every zone closed, shut until reset
+
+      """
+
+    _ = ask("pipe hedge sound")
+    expect ask("reset main 3") == "t ok\n"
+    _ = ask("skip 1 23:10")
+    expect ask("status").contains("main: open\nlawn: 38% moist, watering")
+  })
+}
+
+test "a long list of alerts comes in pages" {
+  with_server(() => {
+    _ = ask("pipe main leaking")
+    for round in 0..5 {
+      _ = ask("skip 1 0{round + 1}:00")
+      _ = ask("reset main {2 * round + 1}")
+    }
+
+    expect ask("alerts 0").ends_with("\n8 day 1 04:00 reset main\nmore after 8\n")
+    expect ask("alerts 8").starts_with("t ok\n9 day 1 04:01 leak main")
+    expect ask("alerts 2").ends_with("\n10 day 1 05:00 reset main\n")
+    expect ask("alerts 9223372036854775807") == "t ok\n"
+  })
+}
+
+test "a burst is traced to its zone, which stays off through a power loss until it's reset" {
+  with_server(() => {
+    _ = ask("skip 1 22:10")
+    _ = ask("pipe roses burst")
+    _ = ask("skip 2 00:00")
+    expect ask("alerts 0") == """
+      t ok
+      1 day 1 22:11 mismatch lawn roses: 28.9 L/min, not 20
+      2 day 1 22:37 burst roses: 14.9 L/min alone, not 6, off until reset
+      3 day 1 22:47 passed lawn: back in service
+
+      """
+
+    power_loss()
+    start([])
+    _ = ask("pipe roses sound")
+    _ = ask("skip 4 00:00")
+    expect ask("status").contains("moist, burst, off until reset (alert 2)\nbeans")
+    expect ask("reset roses 1") == "t error it was shut off by alert 2\n"
+    expect ask("reset pond 2") == "t error there's no such zone\n"
+
+    expect ask("reset roses 2") == "t ok\n"
+    _ = ask("skip 4 01:00")
+    expect ask("alerts 3")
+      == "t ok\n4 day 4 00:00 reset roses\n5 day 4 00:02 passed roses: back in service\n"
+  })
+}
+
+test "a blocked zone is reported once, and goes back to work when it flows again" {
+  with_server(() => {
+    _ = ask("pipe lawn blocked")
+    _ = ask("skip 4 12:00")
+    expect ask("status").contains("moist, blocked (alert 2)\nbank")
+    _ = ask("pipe lawn sound")
+    _ = ask("skip 5 00:00")
+    expect ask("alerts 0") == """
+      t ok
+      1 day 1 22:01 mismatch lawn: 3.0 L/min, not 14
+      2 day 1 22:38 blocked lawn: 2.7 L/min alone, not 14, off until it flows
+      3 day 4 22:01 passed lawn: back in service
+
+      """
+  })
+}
+
+test "a leak that begins during a run is put down to the main, and not to a zone" {
+  with_server(() => {
+    _ = ask("skip 1 22:10")
+    _ = ask("pipe main leaking")
+    _ = ask("skip 2 00:00")
+    expect ask("alerts 0") == """
+      t ok
+      1 day 1 22:11 mismatch lawn roses: 22.9 L/min, not 20
+      2 day 1 22:12 leak main: 3.1 L/min with every zone closed, shut until reset
+
+      """
   })
 }

@@ -21,6 +21,8 @@ pub fn Plumbing.new(zone_count: Size) -> Plumbing {
 
 // What the meter shows. With no pressure to keep up, a tap gushes at twice its working flow.
 pub fn Plumbing.reading(self, controller: Controller, error: meter.Error) -> Reading {
+  if controller.main_valve is :shut(_) { return 0 }
+
   var drawn = if @is_main_leaking { main_leak } else { 0 }
   for at, zone in controller.zones {
     pipe = @pipes[at]

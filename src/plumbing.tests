@@ -1,10 +1,11 @@
+import ./alerts { Alerts }
 import ./garden { Garden }
 import ./samples { sample_plan }
 
 // The meter at 22:10 on day 1, when lawn (14 L/min) and roses (6) are open and bank (10) isn't.
 fn reading_with(lawn: Pipe, bank: Pipe, roses: Pipe, is_main_leaking: Bool = false) -> Reading {
-  var garden = Garden.new(sample_plan(), 1)
-  for _ in 0..22 * 60 + 10 { garden.pass_minute() }
+  var garden = Garden.new(sample_plan(), 1), alerts = Alerts.new()
+  for _ in 0..22 * 60 + 10 { garden.pass_minute(edit alerts) }
   Plumbing { pipes: [lawn, bank, roses, :sound, :sound], is_main_leaking }.reading(
     garden.controller,
     0,

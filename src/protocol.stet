@@ -1,8 +1,10 @@
 // Requests and replies. A request is one datagram, `TOKEN TAG COMMAND`, and its reply is another,
 // which begins `TAG ok` or `TAG error`. The client picks the tag, to tell its replies apart.
 import sha256
+import ./alerts { AlertNumber }
 import ./calendar { Minute }
 import ./plumbing { Pipe }
+import ./refusal { Refusal }
 
 pub const max_request_size = 512
 
@@ -11,6 +13,8 @@ pub type TokenHash = [u8; 32]
 pub type Command =
   | plan
   | status
+  | alerts(seen: AlertNumber)
+  | reset(valve: Text, answered: AlertNumber)
   | skip(to: Minute)
   | set_pipe(zone: Text, Pipe)
   | set_main_leaking(Bool)
@@ -31,6 +35,8 @@ fn parse_command(words: [Str]) -> Command? {
   match words {
     ["plan"] => :plan
     ["status"] => :status
+    ["alerts", seen] => :alerts(try parse_alert_number(seen))
+    ["reset", valve, answered] => :reset(valve, try parse_alert_number(answered))
     ["skip", day, time] => :skip(try calendar.parse_minute(day, time))
     ["pipe", "main", "leaking"] => :set_main_leaking(true)
     ["pipe", "main", "sound"] => :set_main_leaking(false)
@@ -39,6 +45,8 @@ fn parse_command(words: [Str]) -> Command? {
   }
 }
 
+fn parse_alert_number(text: Str) -> AlertNumber? { AlertNumber.of(try text.parse_digits(10)) }
+
 pub fn ok(tag: Str, lines: [Text]) -> Text { "{tag} ok\n" + lines.map(line => "{line}\n").join("") }
 
-pub fn error(tag: Str, reason: Str) -> Text { "{tag} error {reason}\n" }
+pub fn error(tag: Str, refusal: Refusal) -> Text { "{tag} error {refusal.reason()}\n" }

@@ -1,9 +1,12 @@
 // The lines that the sitter reads.
+import ./alerts { AlertNumber, Alerts, Event }
 import ./calendar { Minute, format_minute, format_time }
 import ./garden { Garden }
 import ./meter
 import ./plan { Plan }
 import ./zone { Zone, demand }
+
+const alerts_per_reply = 8
 
 pub fn plan_lines(garden_plan: Plan) -> List<Text> {
   Plan { tap_flow, hours, zones } = garden_plan
@@ -26,6 +29,10 @@ pub fn status_lines(garden: Garden) -> List<Text> {
   var lines: List<Text> = [
     "{format_minute(controller.now)}, {if weather.rain > 0 { "raining" } else { weather.sky.name }}",
     "asking {flow} of {controller.tap_flow} L/min, meter {meter.format(garden.reading())}",
+    match controller.main_valve {
+      :open => "main: open"
+      :shut(alert) => "main: shut until reset (alert {alert})"
+    },
   ]
   for zone in controller.zones {
     moisture = zone.ground.moisture(zone.plan)
@@ -36,7 +43,39 @@ pub fn status_lines(garden: Garden) -> List<Text> {
 }
 
 fn activity(zone: Zone, now: Minute) -> Text {
+  match zone.health {
+    :sound => watering_activity(zone, now)
+    :burst(alert) => "burst, off until reset (alert {alert})"
+    :blocked(alert) => "blocked (alert {alert})"
+    :suspect => if zone.is_open(now) { "being tested" } else { "waiting for a test" }
+  }
+}
+
+fn watering_activity(zone: Zone, now: Minute) -> Text {
   if zone.is_open(now) { return "watering for {zone.run_ends - now} min" }
   if not zone.has_soaked(now) { return "soaking for {zone.soak_ends() - now} min" }
   if zone.is_thirsty { "waiting" } else { "idle" }
+}
+
+pub fn alert_lines(alerts: Alerts, seen: AlertNumber) -> List<Text> {
+  page = alerts.after(seen, alerts_per_reply)
+  var lines =
+    page.map(((number, alert)) => "{number} {format_minute(alert.minute)} {describe(alert.event)}")
+  if page.last() is some((last, _)) and last < alerts.latest { lines.push("more after {last}") }
+  lines
+}
+
+// The first word says what kind of event it is, for a client to act on.
+fn describe(event: Event) -> Text {
+  match event {
+    :mismatch(suspects, asked, reading) =>
+      "mismatch {suspects.join(" ")}: {meter.format(reading)}, not {asked}"
+    :passed(zone) => "passed {zone}: back in service"
+    :found(zone, :burst, asked, reading) =>
+      "burst {zone}: {meter.format(reading)} alone, not {asked}, off until reset"
+    :found(zone, :blocked, asked, reading) =>
+      "blocked {zone}: {meter.format(reading)} alone, not {asked}, off until it flows"
+    :leak(reading) => "leak main: {meter.format(reading)} with every zone closed, shut until reset"
+    :reset(valve) => "reset {valve}"
+  }
 }

@@ -25,7 +25,7 @@ pub fn next_run(zones: [Zone], tap_flow: Flow, now: Minute) -> Run? {
 fn waiting_line(zones: [Zone], now: Minute) -> List<Size> {
   var line = List<Size>()
   for at, zone in zones {
-    if zone.is_thirsty and zone.has_soaked(now) { line.push(at) }
+    if zone.is_due_for_water(now) { line.push(at) }
   }
 
   line.sort_by(at => zones[at].run_ends)

@@ -30,7 +30,7 @@ fn answer(socket: net.Socket, token_hash: TokenHash, datagram: Datagram) {
 }
 
 fn reply_to(request: Request) -> Text {
-  command = request.command else return protocol.error(request.tag, "that isn't a command")
-  lines = commands.run(command) catch refusal { return protocol.error(request.tag, refusal.reason) }
+  command = request.command else return protocol.error(request.tag, :not_a_command)
+  lines = commands.run(command) catch refusal { return protocol.error(request.tag, refusal) }
   protocol.ok(request.tag, lines)
 }

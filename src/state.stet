@@ -1,16 +1,18 @@
 // What's saved, and the changes that can be made to it.
 import server/saved_state
 import server/store
+import ./alerts { AlertNumber, Alerts }
 import ./calendar { Minute }
 import ./garden { Garden }
 import ./plan { Plan }
 import ./plumbing { Pipe }
+import ./refusal { Refusal }
 
 // Other changes wait for a skip, so it has to be quick.
 const max_skip_days = 30
 
 // `planted` is none only until main has first started.
-pub type State { planted: Garden? = none }
+pub type State { planted: Garden? = none, pub readonly alerts: Alerts = Alerts.new() }
 
 pub State is store.Tables
 
@@ -20,9 +22,6 @@ pub State is saved_state.Stored {
 }
 
 pub const database = saved_state.Database<State>.new()
-
-// Why a command wasn't carried out, in words for the sitter.
-pub data Refusal { reason: Text }
 
 pub fn State.has_garden(self) -> Bool { @planted is not none }
 
@@ -39,13 +38,8 @@ fn State.garden_to_edit(edit self) -> edit Garden {
   garden
 }
 
-fn State.zone_called(self, name: Str) -> Size {
-  @garden().controller.zones.find_where(zone => zone.plan.name == name)
-    else fail Refusal { reason: "there's no such zone" }
-}
-
 pub fn State.set_pipe(edit self, zone: Str, pipe: Pipe) {
-  at = @zone_called(zone)
+  at = @garden().zone_called(zone)
   @garden_to_edit().plumbing.pipes[at] = pipe
 }
 
@@ -54,16 +48,23 @@ pub fn State.set_main_leaking(edit self, is_leaking: Bool) {
 }
 
 pub fn State.pass_minutes(edit self, count: Int) {
-  edit garden = @garden_to_edit()
-  for _ in 0..count { garden.pass_minute() }
+  edit garden = @planted else panic("main plants the garden")
+  for _ in 0..count { garden.pass_minute(edit @alerts) }
+}
+
+pub fn State.reset(edit self, valve: Str, answered: AlertNumber) {
+  edit garden = @planted else panic("main plants the garden")
+  if valve == "main" {
+    garden.controller.reset_main(answered, edit @alerts)
+  } else {
+    garden.controller.reset_zone(garden.zone_called(valve), answered, edit @alerts)
+  }
 }
 
 // A time that has already come changes nothing, so a datagram that arrives twice does no harm.
 pub fn State.skip(edit self, to: Minute) {
   ahead = to - @garden().controller.now
-  if ahead > max_skip_days * calendar.minutes_per_day {
-    fail Refusal { reason: "that's more than {max_skip_days} days ahead" }
-  }
+  if ahead > max_skip_days * calendar.minutes_per_day { fail Refusal.too_far_ahead(max_skip_days) }
 
   @pass_minutes(ahead)
 }

@@ -1,12 +1,24 @@
 // What the controller knows about one zone.
+import ./alerts { AlertNumber }
 import ./calendar { Minute }
 import ./ground { Ground }
 import ./plan { Depth, ZonePlan }
 import ./weather { Weather }
 
+const blocked_retest_minutes = 12 * 60
+
+// Only a sound zone is watered. A faulty one keeps the number of the alert that reported it.
+pub type Health = sound | suspect | burst(AlertNumber) | blocked(AlertNumber)
+
 // The valve is open until `run_ends`, and the soak is counted from then. A zone is thirsty from
 // when its plants want water until its soil is full, which usually takes several runs.
-pub data Zone { plan: ZonePlan, ground: Ground, run_ends: Minute = 0, is_thirsty: Bool = false }
+pub data Zone {
+  plan: ZonePlan,
+  ground: Ground,
+  run_ends: Minute = 0,
+  is_thirsty: Bool = false,
+  health: Health = :sound,
+}
 
 pub fn Zone.new(plan: ZonePlan) -> Zone { Zone { plan, ground: Ground.new(plan) } }
 
@@ -15,6 +27,19 @@ pub fn Zone.is_open(self, now: Minute) -> Bool { now < @run_ends }
 pub fn Zone.soak_ends(self) -> Minute { @run_ends + @plan.soak_minutes() }
 
 pub fn Zone.has_soaked(self, now: Minute) -> Bool { now >= @soak_ends() }
+
+pub fn Zone.is_due_for_water(self, now: Minute) -> Bool {
+  @health is :sound and @is_thirsty and @has_soaked(now)
+}
+
+// A blockage can clear by itself, as when the supply comes back, and trying it wastes nothing.
+pub fn Zone.is_due_for_test(self, now: Minute) -> Bool {
+  @has_soaked(now) and match @health {
+    :suspect => true
+    :blocked(_) => now - @run_ends >= blocked_retest_minutes
+    :sound | :burst(_) => false
+  }
+}
 
 pub fn Zone.close(edit self, now: Minute) { @run_ends = min(@run_ends, now) }
 

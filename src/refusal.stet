@@ -1,0 +1,19 @@
+// Why a command wasn't carried out.
+import ./alerts { AlertNumber }
+
+pub type Refusal =
+  | not_a_command
+  | no_such_zone
+  | wrong_alert(current: AlertNumber)
+  | too_far_ahead(max_days: Int)
+  | maybe_unsaved
+
+pub fn Refusal.reason(self) -> Text {
+  match self {
+    :not_a_command => "that isn't a command"
+    :no_such_zone => "there's no such zone"
+    :wrong_alert(current) => "it was shut off by alert {current}"
+    :too_far_ahead(max_days) => "that's more than {max_days} days ahead"
+    :maybe_unsaved => "that may not have been saved, so send it again"
+  }
+}
