@@ -1,0 +1,210 @@
+// Runs generated gardens under a referee, who keeps its own record of the valves.
+import ./calendar { TimeOfDay, minutes_per_day }
+import ./plan { Hours, Plants, Slope, Soil, ZonePlan }
+import ./plumbing { Pipe }
+import ./samples { sample_plan }
+
+const zone_count = 5
+
+type ZoneAt = Int where 0 <= it < zone_count
+type SmallFlow = Int where 1 <= it <= 20
+type AreaPerLitre = Int where 1 <= it <= 8
+
+data Site {
+  soil: Soil,
+  slope: Slope,
+  plants: Plants,
+  flow: SmallFlow,
+  area_per_litre: AreaPerLitre,
+}
+
+// The tap can supply the largest zone, and `spare_flow` more.
+data Layout { sites: [Site; zone_count], spare_flow: u8, hours: Hours, seed: Int }
+
+fn Layout.plan(self) -> Plan {
+  zones = List.filled_by(zone_count, at => {
+    Site { soil, slope, plants, flow, area_per_litre } = @sites[at]
+    ZonePlan { name: "z{at}", soil, slope, plants, flow, area: flow * area_per_litre }
+  })
+
+  largest = zones.map(zone => zone.flow).max() else panic("there are zones")
+  Plan { tap_flow: largest + Int(@spare_flow) % 30, hours: @hours, zones }
+}
+
+// `last_open` is the latest minute that the valve was open in, and `pipe_then` is the pipe as it
+// was in that minute.
+data Record {
+  last_open: Int? = none,
+  pipe_then: Pipe = :sound,
+  run_so_far: Int = 0,
+  is_reported_burst: Bool = false,
+}
+
+type Referee {
+  garden: Garden,
+  alerts: Alerts = Alerts.new(),
+  records: List<Record>,
+  is_leak_reported: Bool = false,
+  was_leaking: Bool = false,
+}
+
+fn Referee.new(plan: Plan, seed: Int) -> Referee {
+  Referee { garden: Garden.new(plan, seed), records: List.filled(plan.zones.size, Record {}) }
+}
+
+fn Referee.pass_minutes(edit self, count: Int) {
+  for _ in 0..count { @pass_minute() }
+}
+
+fn Referee.pass_minute(edit self) {
+  flow = @check_valves()
+  plumbing = @garden.plumbing
+  is_leaking = plumbing.is_main_leaking or plumbing.pipes.has(:stuck)
+  seen = @alerts.latest
+  @garden.pass_minute(edit @alerts)
+
+  for (_, alert) in @alerts.after(seen, 10) {
+    if alert.event is :leak(_) {
+      expect is_leaking
+      @is_leak_reported = true
+    }
+
+    if alert.event is :found(name, fault, _, _) {
+      edit record = @records[@garden.zone_called(name) catch _ { panic("no zone is {name}") }]
+      record.is_reported_burst = fault is :burst
+
+      // No meter can tell a burst from a leak that's mended just as the zone's test ends.
+      expect record.pipe_then.name == fault.name
+        or (fault is :burst and @was_leaking and not is_leaking)
+    }
+  }
+
+  if flow == 0 and is_leaking { expect @is_leak_reported }
+  expect @is_leak_reported == (@garden.controller.main_valve is :shut(_))
+  @was_leaking = is_leaking
+}
+
+// Returns the flow that the open zones ask for.
+fn Referee.check_valves(edit self) -> Int {
+  controller = @garden.controller
+  now = controller.now
+  Hours { from, until } = controller.hours
+  is_permitted =
+    (now - from).floor_mod(minutes_per_day) <= (until - from - 1).floor_mod(minutes_per_day)
+
+  var flow = 0
+  for at, zone in controller.zones {
+    if not zone.is_open(now) { continue }
+    edit record = @records[at]
+    expect is_permitted and not record.is_reported_burst and not @is_leak_reported
+    if record.last_open is some(last) and last < now - 1 {
+      expect now - last - 1 >= zone.plan.soak_minutes()
+      record.run_so_far = 0
+    }
+
+    record.run_so_far += 1
+    expect record.run_so_far <= zone.plan.run_minutes()
+    record.last_open = now
+    record.pipe_then = @garden.plumbing.pipes[at]
+    flow += zone.plan.flow
+  }
+
+  expect flow <= controller.tap_flow
+  flow
+}
+
+fn Referee.reset_everything(edit self) {
+  edit controller = @garden.controller
+  if controller.main_valve is :shut(alert) { controller.reset_main(alert, edit @alerts) }
+  @is_leak_reported = false
+  for at, edit record in @records {
+    if controller.zones[at].health is :burst(alert) | :blocked(alert) {
+      controller.reset_zone(at, alert, edit @alerts)
+    }
+
+    record.is_reported_burst = false
+  }
+}
+
+// Most of a day is quiet, so this goes straight to where a fault would matter.
+fn Referee.wait_for_open_valve(edit self) {
+  for _ in 0..minutes_per_day {
+    @pass_minute()
+    controller = @garden.controller
+    if controller.zones.any(zone => zone.is_open(controller.now)) { return }
+  }
+}
+
+type Step =
+  | wait(minutes: u8)
+  | wait_for_open_valve
+  | set_pipe(ZoneAt, Pipe)
+  | set_main_leaking(Bool)
+  | reset_everything
+
+test "the rules hold whatever breaks, and whenever it's reset" (layout: Layout, steps: List<Step>) {
+  var referee = Referee.new(layout.plan(), layout.seed)
+  referee.pass_minutes(minutes_per_day / 2)
+  for step in steps {
+    match step {
+      :wait(minutes) => referee.pass_minutes(minutes)
+      :wait_for_open_valve => referee.wait_for_open_valve()
+      :set_pipe(at, pipe) => referee.garden.plumbing.pipes[at] = pipe
+      :set_main_leaking(is_leaking) => referee.garden.plumbing.is_main_leaking = is_leaking
+      :reset_everything => referee.reset_everything()
+    }
+  }
+
+  referee.pass_minutes(minutes_per_day)
+}
+
+test "every faulty zone is named within two days of running" (
+  layout: Layout,
+  faults: [meter.Fault?; zone_count],
+  from: TimeOfDay,
+) {
+  hours = Hours { from, until: (from + 4 * 60) % minutes_per_day }
+  var referee = Referee.new(Plan { ..layout.plan(), hours }, layout.seed)
+  referee.wait_for_open_valve()
+  for at, fault in faults {
+    if fault is some(shown) {
+      referee.garden.plumbing.pipes[at] = if shown is :burst { :burst } else { :blocked }
+    }
+  }
+
+  referee.pass_minutes(2 * minutes_per_day)
+  has_run = referee.records.map(record => record.pipe_then is not :sound)
+  referee.pass_minutes(2 * minutes_per_day)
+  for at, zone in referee.garden.controller.zones {
+    if has_run[at] and faults[at] == :burst { expect zone.health is :burst(_) }
+    if has_run[at] and faults[at] == :blocked { expect zone.health is :blocked(_) }
+  }
+}
+
+test "the other zones stay moist for a month while one is burst and one is blocked" {
+  burst = each(0..zone_count)
+  blocked = (burst + 1) % zone_count
+  var referee = Referee.new(sample_plan(), 1)
+  referee.garden.plumbing.pipes[burst] = :burst
+  referee.garden.plumbing.pipes[blocked] = :blocked
+  for _ in 0..30 * 24 {
+    referee.pass_minutes(60)
+    for at, zone in referee.garden.controller.zones {
+      if at != burst and at != blocked { expect zone.ground.moisture(zone.plan) >= 20 }
+    }
+  }
+
+  zones = referee.garden.controller.zones
+  expect zones[burst].health is :burst(_) and zones[blocked].health is :blocked(_)
+}
+
+test "a burst and a blockage that would cancel out are both found" {
+  // Together they draw 20 + 3 L/min, which is just what they ask for.
+  lawn = ZonePlan { name: "a", soil: :loam, slope: :flat, plants: :grass, area: 16, flow: 8 }
+  zones: List<ZonePlan> = [lawn, ZonePlan { ..lawn, name: "b", area: 30, flow: 15 }]
+  var referee = Referee.new(Plan { ..sample_plan(), zones }, 1)
+  referee.garden.plumbing.pipes = [:burst, :blocked]
+  referee.pass_minutes(minutes_per_day)
+  [first, second] = referee.garden.controller.zones[..] else panic("there are two zones")
+  expect first.health is :burst(_) and second.health is :blocked(_)
+}
