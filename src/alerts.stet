@@ -12,6 +12,7 @@ pub type Event =
   | mismatch(suspects: List<Text>, asked: Int, reading: Reading)
   | passed(zone: Text)
   | found(zone: Text, fault: Fault, asked: Int, reading: Reading)
+  | dry(zone: Text)
   | leak(Reading)
   | reset(valve: Text)
 

@@ -47,14 +47,16 @@ pub fn Controller.tick(edit self, reading: Reading, weather: Weather, edit alert
   began = @now
   asked = demand(@zones, began)
   fault = meter.fault_shown(reading, asked)
+  @now += 1
 
-  // If the meter disagrees, nobody knows where the water went, so no zone is credited with it.
   for edit zone in @zones {
+    // If the meter disagrees, nobody knows where the water went, so no zone is credited with it.
     was_watered = zone.is_open(began) and fault is none
+    was_wilting = zone.is_wilting
     zone.pass_minute(if was_watered { zone.plan.sprinkle() } else { 0 }, weather)
+    if zone.is_wilting and not was_wilting { _ = alerts.raise(@now, :dry(zone.plan.name)) }
   }
 
-  @now += 1
   match replace(edit @stage, :watering) {
     _ if asked == 0 and reading > 0 => @shut_main(reading, edit alerts)
     :confirming(test) => @blame(test, edit alerts)

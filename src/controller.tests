@@ -57,7 +57,27 @@ test "even a trickle with every zone closed shuts the main valve, and nothing op
   var controller = Controller.new(sample_plan()), alerts = Alerts.new()
   controller.tick(1, heat, edit alerts)
   for _ in 0..2 * minutes_per_day {
-    controller.tick_soundly(heat)
+    controller.tick(0, heat, edit alerts)
     expect controller.main_valve == :shut(1) and controller.open_names().is_empty()
   }
+
+  expect alerts.after(1, 100).all(((_, alert)) => alert.event is :dry(_))
+}
+
+test "a zone that wilts is reported once, and again only if it has recovered in between" {
+  // One minute a night isn't enough for the lawn.
+  zones: List<plan.ZonePlan> = [sample_plan().zones[0]]
+  var controller = Controller.new(Plan { tap_flow: 14, hours: Hours { from: 0, until: 1 }, zones })
+  var alerts = Alerts.new()
+  downpour = Weather { sky: :stormy, rain: 300_000, evaporation: 0 }
+  for drought in 1..=2 {
+    for minute in 0..10 * minutes_per_day {
+      reading = demand(controller.zones, controller.now) * meter.litre
+      controller.tick(reading, if minute < 200 { downpour } else { heat }, edit alerts)
+    }
+
+    expect alerts.latest == drought
+  }
+
+  expect alerts.after(0, 2).all(((_, alert)) => alert.event == :dry("lawn"))
 }

@@ -231,7 +231,8 @@ test "a blocked zone is reported once, and goes back to work when it flows again
       t ok
       1 day 1 22:01 mismatch lawn: 3.0 L/min, not 14
       2 day 1 22:38 blocked lawn: 2.7 L/min alone, not 14, off until it flows
-      3 day 4 22:01 passed lawn: back in service
+      3 day 3 07:46 dry lawn: under 15% moist, and wilting
+      4 day 4 22:01 passed lawn: back in service
 
       """
   })

@@ -4,7 +4,7 @@ import ./calendar { Minute, format_minute, format_time }
 import ./garden { Garden }
 import ./meter
 import ./plan { Plan }
-import ./zone { Zone, demand }
+import ./zone { Zone, demand, wilting_percent }
 
 const alerts_per_reply = 8
 
@@ -75,6 +75,7 @@ fn describe(event: Event) -> Text {
       "burst {zone}: {meter.format(reading)} alone, not {asked}, off until reset"
     :found(zone, :blocked, asked, reading) =>
       "blocked {zone}: {meter.format(reading)} alone, not {asked}, off until it flows"
+    :dry(zone) => "dry {zone}: under {wilting_percent}% moist, and wilting"
     :leak(reading) => "leak main: {meter.format(reading)} with every zone closed, shut until reset"
     :reset(valve) => "reset {valve}"
   }

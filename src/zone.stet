@@ -5,18 +5,21 @@ import ./ground { Ground }
 import ./plan { Depth, ZonePlan }
 import ./weather { Weather }
 
+pub const wilting_percent = 15
 const blocked_retest_minutes = 12 * 60
 
 // Only a sound zone is watered. A faulty one keeps the number of the alert that reported it.
 pub type Health = sound | suspect | burst(AlertNumber) | blocked(AlertNumber)
 
 // The valve is open until `run_ends`, and the soak is counted from then. A zone is thirsty from
-// when its plants want water until its soil is full, which usually takes several runs.
+// when its plants want water until its soil is full, which usually takes several runs. It's
+// wilting from when it's nearly dry until its plants no longer want water.
 pub data Zone {
   plan: ZonePlan,
   ground: Ground,
   run_ends: Minute = 0,
   is_thirsty: Bool = false,
+  is_wilting: Bool = false,
   health: Health = :sound,
 }
 
@@ -49,7 +52,9 @@ pub fn Zone.next_run_minutes(self) -> Int {
 
 pub fn Zone.pass_minute(edit self, sprinkled: Depth, weather: Weather) {
   @ground.pass_minute(@plan, sprinkled + weather.rain, weather.evaporation)
-  if @ground.moisture(@plan) < @plan.plants.refill_below { @is_thirsty = true }
+  moisture = @ground.moisture(@plan)
+  if moisture < wilting_percent { @is_wilting = true }
+  if moisture < @plan.plants.refill_below { @is_thirsty = true } else { @is_wilting = false }
   if @ground.minutes_to_fill(@plan) == 0 { @is_thirsty = false }
 }
 
