@@ -1,18 +1,29 @@
 // Carries out the sitter's commands.
 import error
+import net
 import server/rules
+import ./alerts { AlertNumber }
 import ./calendar { format_minute }
 import ./protocol { Command }
 import ./refusal { Refusal }
 import ./report
 import ./state { State, database }
+import ./watchers { Watchers }
 
 // Returns the lines of the reply. A change is on disk by then.
-pub fn run(command: Command) -> List<Text> fails Refusal {
+pub fn run(command: Command, sender: net.Peer) -> List<Text> fails Refusal {
   match command {
     :plan => report.plan_lines(database.state().garden().controller.plan())
     :status => report.status_lines(database.state().garden())
-    :alerts(seen) => report.alert_lines(database.state().alerts, seen)
+    :alerts(seen) => {
+      check_was_raised(seen)
+      report.alert_lines(database.state().alerts, seen)
+    }
+    :watch(seen) => {
+      check_was_raised(seen)
+      if not Watchers.watch(sender, seen, Clock.monotonic()) { fail Refusal.too_many_watchers }
+      []
+    }
     :reset(valve, answered) => {
       change(state => state.reset(valve, answered))
       []
@@ -30,6 +41,12 @@ pub fn run(command: Command) -> List<Text> fails Refusal {
       []
     }
   }
+}
+
+// A sitter whose count is ahead, as from another garden, would otherwise miss alerts in silence.
+fn check_was_raised(seen: AlertNumber) {
+  latest = database.state().alerts.latest
+  if seen > latest { fail Refusal.no_such_alert(latest) }
 }
 
 // Every command can safely be repeated, so it doesn't matter whether a failed save took effect.

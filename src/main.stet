@@ -15,6 +15,7 @@ import ./plan { Plan }
 import ./protocol { TokenHash }
 import ./serve
 import ./state { database }
+import ./watchers { Watchers }
 
 type Speed = Int where 0 <= it <= 1440
 
@@ -45,17 +46,18 @@ fn run_clock(speed: Speed) {
 fn run_server(options: Options, token_hash: TokenHash) {
   socket = net.listen_udp(options.listen.host, options.listen.port)
   Console.line("listening on {options.listen}")
-  was_told_to_stop = tasks.cancel_when(
-    () => {
-      tasks.cancel_when(
-        () => serve.answer_requests(socket, token_hash),
-        () => run_clock(options.speed),
-      )
-      tasks.is_canceled()
-    },
-    () => { _ = Signal.wait_for_term() },
-  )
-  if not was_told_to_stop { fail error.other("the socket failed") }
+  with Watchers = watchers.new() {
+    was_told_to_stop = tasks.cancel_when(
+      () => serve.answer_requests(socket, token_hash),
+      () => tasks.cancel_when(
+        () => { _ = Signal.wait_for_term() },
+        () => {
+          _ = tasks.all(() => run_clock(options.speed), () => serve.push_alerts(socket))
+        },
+      ),
+    )
+    if not was_told_to_stop { fail error.other("the socket failed") }
+  }
 }
 
 // The exit code is 2 for a bad setting, 3 if the data is in use, 4 if it's damaged, and 1 for any

@@ -37,6 +37,9 @@ fn send(client: Str, datagram: [u8]) -> Text {
 
 fn ask(command: Str, client: Str = "sitter") -> Text { send(client, "{token} t {command}\n") }
 
+// Returns the next datagram that arrives within three seconds.
+fn listen(client: Str) -> Text { write_bytes(client, "", 3s).bytes().utf8_lossy() }
+
 test "plan describes the garden" {
   with_server(() => {
     expect ask("plan") == """
@@ -188,7 +191,8 @@ test "a long list of alerts comes in pages" {
     expect ask("alerts 0").ends_with("\n8 day 1 04:00 reset main\nmore after 8\n")
     expect ask("alerts 8").starts_with("t ok\n9 day 1 04:01 leak main")
     expect ask("alerts 2").ends_with("\n10 day 1 05:00 reset main\n")
-    expect ask("alerts 9223372036854775807") == "t ok\n"
+    expect ask("alerts 10") == "t ok\n"
+    expect ask("alerts 9223372036854775807") == "t error the latest alert is 10\n"
   })
 }
 
@@ -249,5 +253,38 @@ test "a leak that begins during a run is put down to the main, and not to a zone
       2 day 1 22:12 leak main: 3.1 L/min with every zone closed, shut until reset
 
       """
+  })
+}
+
+const leak_pushed =
+  "* alerts\n1 day 1 00:01 leak main: 3.1 L/min with every zone closed, shut until reset\n"
+
+test "each watcher is sent an alert until it acknowledges it" {
+  with_server(() => {
+    expect ask("watch 1", "ann") == "t error the latest alert is 0\n"
+    expect ask("watch 0", "ann") == "t ok\n" and ask("watch 0", "bo") == "t ok\n"
+    expect listen("ann") == ""
+
+    _ = ask("pipe main leaking")
+    _ = ask("skip 1 00:05")
+    expect listen("ann") == leak_pushed and listen("ann") == leak_pushed
+    expect ask("watch 1", "ann") == "t ok\n"
+    expect listen("ann") == "" and listen("bo") == leak_pushed
+
+    _ = ask("reset main 1")
+    expect listen("ann") == "* alerts\n2 day 1 00:05 reset main\n"
+  })
+}
+
+test "a watch ends after five minutes unless it's renewed" {
+  with_server(() => {
+    _ = ask("watch 0", "ann")
+    _ = ask("watch 0", "bo")
+    wait(4m)
+    _ = ask("watch 0", "bo")
+    wait(1m)
+    _ = ask("pipe main leaking")
+    _ = ask("skip 1 00:05")
+    expect listen("ann") == "" and listen("bo") == leak_pushed
   })
 }

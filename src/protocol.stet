@@ -14,6 +14,7 @@ pub type Command =
   | plan
   | status
   | alerts(seen: AlertNumber)
+  | watch(seen: AlertNumber)
   | reset(valve: Text, answered: AlertNumber)
   | skip(to: Minute)
   | set_pipe(zone: Text, Pipe)
@@ -36,6 +37,7 @@ fn parse_command(words: [Str]) -> Command? {
     ["plan"] => :plan
     ["status"] => :status
     ["alerts", seen] => :alerts(try parse_alert_number(seen))
+    ["watch", seen] => :watch(try parse_alert_number(seen))
     ["reset", valve, answered] => :reset(valve, try parse_alert_number(answered))
     ["skip", day, time] => :skip(try calendar.parse_minute(day, time))
     ["pipe", "main", "leaking"] => :set_main_leaking(true)
@@ -47,6 +49,13 @@ fn parse_command(words: [Str]) -> Command? {
 
 fn parse_alert_number(text: Str) -> AlertNumber? { AlertNumber.of(try text.parse_digits(10)) }
 
-pub fn ok(tag: Str, lines: [Text]) -> Text { "{tag} ok\n" + lines.map(line => "{line}\n").join("") }
+pub fn ok(tag: Str, lines: [Text]) -> Text { with_heading("{tag} ok", lines) }
 
 pub fn error(tag: Str, refusal: Refusal) -> Text { "{tag} error {refusal.reason()}\n" }
+
+// The datagram that a watcher is sent without asking.
+pub fn pushed_alerts(lines: [Text]) -> Text { with_heading("* alerts", lines) }
+
+fn with_heading(heading: Str, lines: [Text]) -> Text {
+  "{heading}\n" + lines.map(line => "{line}\n").join("")
+}

@@ -4,16 +4,20 @@ import ./alerts { AlertNumber }
 pub type Refusal =
   | not_a_command
   | no_such_zone
+  | no_such_alert(latest: AlertNumber)
   | wrong_alert(current: AlertNumber)
   | too_far_ahead(max_days: Int)
+  | too_many_watchers
   | maybe_unsaved
 
 pub fn Refusal.reason(self) -> Text {
   match self {
     :not_a_command => "that isn't a command"
     :no_such_zone => "there's no such zone"
+    :no_such_alert(latest) => "the latest alert is {latest}"
     :wrong_alert(current) => "it was shut off by alert {current}"
     :too_far_ahead(max_days) => "that's more than {max_days} days ahead"
+    :too_many_watchers => "too many sitters are watching"
     :maybe_unsaved => "that may not have been saved, so send it again"
   }
 }
