@@ -1,4 +1,5 @@
 // These tests run the real main on a simulated network, disk and clock.
+import tasks
 import server/scenarios {
   checkpoint, power_loss, send_sigterm, set_disk_fault, start, udp_connect_to, wait, write_bytes,
   write_file,
@@ -286,5 +287,58 @@ test "a watch ends after five minutes unless it's renewed" {
     _ = ask("pipe main leaking")
     _ = ask("skip 1 00:05")
     expect listen("ann") == "" and listen("bo") == leak_pushed
+  })
+}
+
+test "sitters who reset and skip at once reset a fault only once, and never a later one" {
+  with_server(() => {
+    _ = ask("pipe main leaking")
+    _ = ask("skip 1 00:05")
+    requests = ["reset main 1", "skip 1 00:10", "reset main 1", "skip 1 00:15", "reset main 1"]
+    _ = simulate(only: [], () => tasks.map_index(5, at => ask(requests[at], "sitter-{at}")))
+
+    expect ask("skip 1 00:20") == "t ok\nday 1 00:20\n"
+    alerts = ask("alerts 0")
+    expect alerts.count("reset main") == 1 and alerts.count("leak main") == 2
+    expect ask("status").contains("main: shut until reset (alert 3)")
+  })
+}
+
+test "whatever fails, a burst that was reported stays off, and a confirmed skip is kept" {
+  with_server(() => {
+    _ = ask("skip 1 22:10")
+    _ = ask("pipe roses burst")
+    _ = ask("watch 0", "ann")
+
+    // The reply may come late, so it goes to a client that asks nothing else.
+    (skipped, pushed) = simulate(() => (ask("skip 1 23:00", "bo"), listen("ann")))
+
+    // A later save mustn't build on one that failed.
+    wait(1m)
+    expect ask("pipe roses sound") == "t ok\n"
+    power_loss()
+    start([])
+
+    status = ask("status")
+    if skipped.starts_with("t ok") or pushed.contains("burst roses") {
+      expect status.contains("day 1 23:00") and status.contains("burst, off until reset (alert 2)")
+    } else {
+      expect status.contains("day 1 22:10") or status.contains("burst, off until reset (alert 2)")
+    }
+  })
+}
+
+test "the clock and the alerts outlast a disk that fails for a while" {
+  with_server_at("1", () => {
+    _ = ask("watch 0", "ann")
+    since = checkpoint()
+    set_disk_fault(:error)
+    expect ask("pipe main leaking") == "t error that may not have been saved, so send it again\n"
+    wait(10s)
+
+    set_disk_fault(:ok)
+    expect scenarios.becomes_true(1m, () => ask("pipe main leaking") == "t ok\n")
+    wait(2s)
+    expect listen("ann").contains("leak main") and since.exit_codes().is_empty()
   })
 }
