@@ -30,6 +30,70 @@ pub type Controller {
   pub readonly main_valve: MainValve = :open,
   stage: Stage = :watering,
 }
+  // The open zones never ask for more than the tap can supply.
+  claim @zones.sum(zone => if zone.is_open(@now) { zone.plan.flow } else { 0 }) <= @tap_flow
+
+  claim every zone in @zones { zone.plan.flow <= @tap_flow }
+
+  // A zone is open only in the permitted hours, with the main open, and never while it's burst.
+  claim every zone in @zones {
+    if zone.is_open(@now) {
+      is_permitted(@hours, @now) and @main_valve is :open and zone.health is not :burst(_)
+    }
+  }
+
+  // A test has the tap to itself for one minute, and nothing is open while it's confirmed.
+  claim match @stage {
+    :watering => every zone in @zones {
+      if zone.is_open(@now) { zone.health is :sound }
+    }
+    :testing(at) =>
+      at < @zones.size and @zones[at].run_ends - 1 == @now and is_alone(@zones, at, @now)
+    :confirming(test) => test.zone < @zones.size
+      and @zones[test.zone].health is not :burst(_)
+      and are_closed(@zones, @now)
+  }
+
+  // Every zone gets its full soak between runs.
+  claim every method {
+    @now >= old @now
+      and @zones.size == old @zones.size
+      and every at in 0..@zones.size { keeps_soak((old @zones)[at], @zones[at], @now) }
+  }
+
+  // Only a reset ends a burst, or opens the main valve.
+  claim every method except [reset_zone] {
+    every at, zone in old @zones {
+      if zone.health is :burst(_) { @zones[at].health == zone.health }
+    }
+  }
+  claim every method except [reset_main] {
+    if old @main_valve is :shut(_) { @main_valve == old @main_valve }
+  }
+
+// The hours last from 1 minute to a whole day.
+spec fn is_permitted(hours: Hours, now: Int) -> Bool {
+  (now - hours.from).floor_mod(24 * 60) <= (hours.until - hours.from - 1).floor_mod(24 * 60)
+}
+
+spec fn are_closed(zones: [Zone], now: Minute) -> Bool {
+  every zone in zones { not zone.is_open(now) }
+}
+
+spec fn is_alone(zones: [Zone], at: Int, now: Minute) -> Bool {
+  every other, zone in zones { zone.is_open(now) == (other == at) }
+}
+
+// A zone gets more time only once its last run has soaked in, and a run that's cut short is never
+// backdated, which would shorten the soak after it.
+spec fn keeps_soak(before: Zone, after: Zone, now: Int) -> Bool {
+  after.plan == before.plan
+    and if after.run_ends > before.run_ends {
+      now - before.run_ends >= before.plan.soak_minutes()
+    } else {
+      after.run_ends == before.run_ends or after.run_ends >= now
+    }
+}
 
 pub Controller is store.Row
 
@@ -44,28 +108,37 @@ pub fn Controller.plan(self) -> Plan {
 
 // Ends the current minute, which had this reading and weather, and sets the valves for the next.
 pub fn Controller.tick(edit self, reading: Reading, weather: Weather, edit alerts: Alerts) {
+  claim @now == old @now + 1
+
+  // Flow with every zone closed shuts the main valve, and nothing else does.
+  claim (@main_valve is :shut(_))
+    == (old @main_valve is :shut(_) or (reading > 0 and are_closed(old @zones, old @now)))
+
   began = @now
   asked = demand(@zones, began)
   fault = meter.fault_shown(reading, asked)
+  stage = replace(edit @stage, :watering)
   @now += 1
 
+  // After a disagreement, a minute with every zone closed shows whether the main is leaking.
+  may_water = fault is none and weather.rain == 0 and @hours.permit(calendar.time_of(@now))
   for edit zone in @zones {
     // If the meter disagrees, nobody knows where the water went, so no zone is credited with it.
     was_watered = zone.is_open(began) and fault is none
     was_wilting = zone.is_wilting
     zone.pass_minute(if was_watered { zone.plan.sprinkle() } else { 0 }, weather)
     if zone.is_wilting and not was_wilting { _ = alerts.raise(@now, :dry(zone.plan.name)) }
+    if not may_water { zone.close(@now) }
   }
 
-  match replace(edit @stage, :watering) {
+  match stage {
     _ if asked == 0 and reading > 0 => @shut_main(reading, edit alerts)
     :confirming(test) => @blame(test, edit alerts)
     :testing(zone) => @end_test(zone, fault, reading, edit alerts)
     :watering => if fault is not none { @suspect_open_zones(began, reading, edit alerts) }
   }
 
-  // After a disagreement, a minute with every zone closed shows whether the main is leaking.
-  if fault is none and @may_water(weather) { @open_next() } else { @close_all() }
+  if may_water and @main_valve is :open { @open_next() }
 }
 
 // ## Resets
@@ -93,10 +166,17 @@ pub fn Controller.reset_main(edit self, answered: AlertNumber, edit alerts: Aler
 // ## Finding faults
 
 fn Controller.shut_main(edit self, reading: Reading, edit alerts: Alerts) {
+  proved require @stage is :watering and are_closed(@zones, @now)
+
   if @main_valve is :open { @main_valve = :shut(alerts.raise(@now, :leak(reading))) }
 }
 
 fn Controller.suspect_open_zones(edit self, began: Minute, reading: Reading, edit alerts: Alerts) {
+  proved require @stage is :watering and are_closed(@zones, @now)
+  proved require every zone in @zones {
+    if zone.is_open(began) { zone.health is :sound }
+  }
+
   suspects = @zones.filter(zone => zone.is_open(began)).map(zone => zone.plan.name)
   _ = alerts.raise(@now, :mismatch(suspects, demand(@zones, began), reading))
   for edit zone in @zones {
@@ -105,6 +185,9 @@ fn Controller.suspect_open_zones(edit self, began: Minute, reading: Reading, edi
 }
 
 fn Controller.end_test(edit self, at: Size, fault: Fault?, reading: Reading, edit alerts: Alerts) {
+  proved require @stage is :watering and are_closed(@zones, @now)
+  proved require at < @zones.size and @zones[at].health is not :burst(_)
+
   if fault is some(shown) {
     @stage = :confirming(FailedTest { zone: at, fault: shown, reading })
   } else {
@@ -114,6 +197,9 @@ fn Controller.end_test(edit self, at: Size, fault: Fault?, reading: Reading, edi
 }
 
 fn Controller.blame(edit self, test: FailedTest, edit alerts: Alerts) {
+  proved require @stage is :watering and are_closed(@zones, @now)
+  proved require test.zone < @zones.size and @zones[test.zone].health is not :burst(_)
+
   edit zone = @zones[test.zone]
   if test.fault is :blocked and zone.health is :blocked(_) { return }  // The sitter already knows.
 
@@ -126,17 +212,11 @@ fn Controller.blame(edit self, test: FailedTest, edit alerts: Alerts) {
 
 // ## Setting the valves
 
-fn Controller.may_water(self, weather: Weather) -> Bool {
-  @main_valve is :open and weather.rain == 0 and @hours.permit(calendar.time_of(@now))
-}
-
-fn Controller.close_all(edit self) {
-  for edit zone in @zones { zone.close(@now) }
-}
-
 // Only one zone opens in a minute. If a burst one and a blocked one opened together, their errors
 // could cancel out.
 fn Controller.open_next(edit self) {
+  proved require @stage is :watering and @main_valve is :open and is_permitted(@hours, @now)
+
   if @zones.find_where(zone => zone.is_due_for_test(@now)) is some(at) {
     // The runs that are under way finish first.
     if demand(@zones, @now) == 0 {

@@ -46,6 +46,7 @@ pub data ZonePlan { name: Name, soil: Soil, slope: Slope, plants: Plants, area: 
 pub data Hours { from: TimeOfDay, until: TimeOfDay }
 
 pub data Plan { tap_flow: Flow, hours: Hours, zones: List<ZonePlan> }
+  where every zone in zones { zone.flow <= tap_flow }
 
 pub fn Hours.permit(self, time: TimeOfDay) -> Bool {
   if @from < @until { @from <= time < @until } else { time >= @from or time < @until }

@@ -10,6 +10,13 @@ pub data Run { zone: Size, minutes: Int }
 // room at the tap, another may go ahead only with a run that ends before the tap is clear anyway,
 // so small zones can't keep a large one waiting.
 pub fn next_run(zones: [Zone], tap_flow: Flow, now: Minute) -> Run? {
+  claim if result is some(run) {
+    run.zone < zones.size
+      and zones[run.zone].is_due_for_water(now)
+      and demand(zones, now) + zones[run.zone].plan.flow <= tap_flow
+      and 0 <= run.minutes <= zones[run.zone].plan.run_minutes()
+  }
+
   spare_flow = tap_flow - demand(zones, now)
   minutes_until_clear = (try zones.map(zone => zone.run_ends).max()) - now
   for place, at in waiting_line(zones, now) {
@@ -23,6 +30,8 @@ pub fn next_run(zones: [Zone], tap_flow: Flow, now: Minute) -> Run? {
 }
 
 fn waiting_line(zones: [Zone], now: Minute) -> List<Size> {
+  claim every at in result { at < zones.size and zones[at].is_due_for_water(now) }
+
   var line = List<Size>()
   for at, zone in zones {
     if zone.is_due_for_water(now) { line.push(at) }
