@@ -33,6 +33,7 @@ pub type Controller {
   // The open zones never ask for more than the tap can supply.
   claim @zones.sum(zone => if zone.is_open(@now) { zone.plan.flow } else { 0 }) <= @tap_flow
 
+  // So any zone can be tested alone.
   claim every zone in @zones { zone.plan.flow <= @tap_flow }
 
   // A zone is open only in the permitted hours, with the main open, and never while it's burst.
@@ -47,8 +48,10 @@ pub type Controller {
     :watering => every zone in @zones {
       if zone.is_open(@now) { zone.health is :sound }
     }
-    :testing(at) =>
-      at < @zones.size and @zones[at].run_ends - 1 == @now and is_alone(@zones, at, @now)
+    :testing(at) => at < @zones.size
+      and @zones[at].health is not :sound
+      and @zones[at].run_ends - 1 == @now
+      and is_alone(@zones, at, @now)
     :confirming(test) => test.zone < @zones.size
       and @zones[test.zone].health is not :burst(_)
       and are_closed(@zones, @now)
@@ -114,8 +117,37 @@ pub fn Controller.tick(edit self, reading: Reading, weather: Weather, edit alert
   claim (@main_valve is :shut(_))
     == (old @main_valve is :shut(_) or (reading > 0 and are_closed(old @zones, old @now)))
 
+  // If the meter is over half a litre out, every zone closes, and none that was open is trusted.
+  claim if (reading - 1000 * demand(old @zones, old @now)).abs() > 500 {
+    are_closed(@zones, @now) and every at, zone in old @zones {
+      if zone.is_open(old @now) { @zones[at].health is not :sound }
+    }
+  }
+
+  // A test fails only if its zone was open alone, and the meter was out in that direction.
+  claim if @stage is :confirming(test) {
+    flow = 1000 * @zones[test.zone].plan.flow
+    is_alone(old @zones, test.zone, old @now)
+      and if test.fault is :burst { reading > flow + 500 } else { reading < flow - 500 }
+  }
+
+  // A zone is blamed only if it has just failed that test, and the meter then stood still.
+  claim every at, zone in @zones {
+    if zone.health != (old @zones)[at].health and zone.health is :burst(_) | :blocked(_) {
+      reading == 0
+        and old @stage is :confirming(test)
+        and test.zone == at
+        and (test.fault is :burst) == (zone.health is :burst(_))
+    }
+  }
+
   began = @now
   asked = demand(@zones, began)
+
+  // These steps say what's asked for between runs and during a test, which shortens the proof.
+  prove (asked == 0) == are_closed(@zones, began)
+  prove if @stage is :testing(at) { asked == @zones[at].plan.flow }
+
   fault = meter.fault_shown(reading, asked)
   stage = replace(edit @stage, :watering)
   @now += 1
@@ -147,6 +179,12 @@ pub fn Controller.tick(edit self, reading: Reading, weather: Weather, edit alert
 
 // Lets a burst or blocked zone be tested again, and so go back to work if it passes.
 pub fn Controller.reset_zone(edit self, at: Size, answered: AlertNumber, edit alerts: Alerts) {
+  claim every other, zone in old @zones {
+    if other != at or (zone.health != :burst(answered) and zone.health != :blocked(answered)) {
+      @zones[other].health == zone.health
+    }
+  }
+
   edit zone = @zones[at]
   (:burst(current) | :blocked(current)) = zone.health else return
   if answered != current { fail Refusal.wrong_alert(current) }
@@ -157,6 +195,8 @@ pub fn Controller.reset_zone(edit self, at: Size, answered: AlertNumber, edit al
 // Opens the main valve, if it's shut. The zones stay closed until the next tick, which shuts it
 // again if the leak is still there.
 pub fn Controller.reset_main(edit self, answered: AlertNumber, edit alerts: Alerts) {
+  claim @main_valve == if old @main_valve == :shut(answered) { :open } else { old @main_valve }
+
   :shut(current) = @main_valve else return
   if answered != current { fail Refusal.wrong_alert(current) }
   @main_valve = :open

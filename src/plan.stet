@@ -75,12 +75,18 @@ fn ZonePlan.puddle_growth(self) -> Depth { max(@sprinkle() - @soil.intake, 0) }
 
 // The most minutes that the zone can run before water would run off.
 pub fn ZonePlan.run_minutes(self) -> Int {
+  claim 1 <= result <= 30
+  claim result * (@sprinkle() - @soil.intake) <= @slope.max_puddle
+
   growth = @puddle_growth()
   if growth == 0 { longest_run } else { min(@slope.max_puddle / growth, longest_run) }
 }
 
 // The minutes that a whole run's puddle takes to soak in.
 pub fn ZonePlan.soak_minutes(self) -> Int {
+  claim result >= 10
+  claim (@run_minutes() + result) * @soil.intake >= @run_minutes() * @sprinkle()
+
   max((@run_minutes() * @puddle_growth()).ceil_div(@soil.intake), shortest_soak)
 }
 
