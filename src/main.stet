@@ -8,7 +8,6 @@ import serving
 import settings
 import system
 import tasks
-import server/config
 import server/rules
 import server/saved_state
 import ./plan { Plan }
@@ -25,6 +24,12 @@ data Options is cli.Cli {
   data: cli.File?,      // the folder that the simulation is saved in (data by default)
   speed: Speed = 1,     // simulated minutes a second, or 0 to move only by skip
   seed: Int = 1,        // chooses a new garden's weather
+}
+
+fn read_token_hash() -> TokenHash {
+  token = settings.secret("GARDEN_TOKEN") else fail settings.invalid("GARDEN_TOKEN", "isn't set")
+  protocol.hash_token(token.expose())
+    else fail settings.invalid("GARDEN_TOKEN", "must be 16 to 256 bytes, with no spaces")
 }
 
 fn read_plan(file: cli.File) -> Plan {
@@ -65,7 +70,7 @@ fn run_server(options: Options, token_hash: TokenHash) {
 fn main() {
   system.private_file_modes()
   options = cli.read<Options>("garden")
-  token_hash = config.secret_hash("GARDEN_TOKEN")
+  token_hash = read_token_hash()
   garden_plan = read_plan(options.garden)
   folder: Path = options.data?.path() else "data"
   _serving = serving.begin()

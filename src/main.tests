@@ -86,6 +86,15 @@ test "it stops when it's told to, and won't start on a bad garden file" {
   })
 }
 
+test "it won't start with a token that could be guessed, or couldn't be sent" {
+  with_server(() => {
+    since = checkpoint()
+    send_sigterm()
+    start(["GARDEN_TOKEN={each("", "0123456789abcde", "{token} x", "x".repeat(257))}"])
+    expect since.exit_codes() == [0, 2] and since.was_logged("GARDEN_TOKEN")
+  })
+}
+
 test "status shows the weather, the tap and each zone" {
   with_server(() => {
     expect ask("skip 1 22:10") == "t ok\nday 1 22:10\n"

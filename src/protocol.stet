@@ -23,6 +23,13 @@ pub type Command =
 // `command` is none if it wasn't understood.
 pub data Request { tag: Text, command: Command? }
 
+// Returns none for a token that a request couldn't carry, or that's short enough to guess. Guesses
+// can't be slowed by address, since addresses can be forged.
+pub fn hash_token(token: Str) -> TokenHash? {
+  if not (16 <= token.size <= 256) or token.bytes.any(byte => byte.is_space()) { return none }
+  sha256.sha256(token)
+}
+
 // Returns none for a datagram that gets no reply. A sender's address can be forged, so answering
 // strangers would let them flood someone else.
 pub fn parse_request(datagram: [u8], token_hash: TokenHash) -> Request? {
