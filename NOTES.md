@@ -12,3 +12,21 @@
 5. Flow with every zone closed shuts the main valve, and it stays shut until I reset it.
 6. When a zone bursts or blocks, I'm told which one, and a sound zone isn't blamed.
 7. Nobody without the token can see or change my garden.
+
+## Other rules
+- A zone is thirsty once its soil is under 40 to 60% full, by its plants, and is then watered until it's full.
+- A run is as long as it can be without runoff, and at most 30 minutes. A soak is at least 10. A zone that would run off within a minute, or that needs more than the tap, is refused at startup.
+- A new garden starts at 00:00 on day 1, with a soak for every zone.
+- The zone whose last run ended longest ago goes first. Another goes ahead only with a run that ends no later than the last of those under way. At most one zone opens in a minute.
+- Rain stops runs and tests until it's over.
+- The meter may be 0.5 L/min out while zones are open. With all of them closed, any flow is a leak.
+- Water from a minute that the meter disagreed with isn't added to any zone's moisture.
+- A test lasts a minute. Once one is due, no new run starts until it's done.
+- A zone that's reset is tested alone before it's watered again. Resetting what isn't shut off does nothing, and succeeds.
+- A blocked zone is tested again at the first chance 12 hours after its last test. There's no new alert if it's still blocked.
+- A stuck valve is reported as a leak in the main, since closing zones can't tell the two apart. A leak that's mended just as a zone's test ends is taken for a burst in that zone.
+- A zone under 15% moist is reported as dry, and not again until it has recovered.
+- The latest 10,000 alerts are kept, and 1,000 sitters can watch at once. A restart ends every watch. An alert number that hasn't been reached is refused.
+- An alert is sent, and a command confirmed, only once it's saved. Simulated time stands still while the server is down or can't save.
+- The token is 16 to 256 bytes with no spaces, and whoever has it may use every command.
+- The server won't start on data that was saved for another garden file, and `--seed` only applies to new data.
