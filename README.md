@@ -53,7 +53,7 @@ garden.json is a sample. `tap_flow` and each zone's `flow` are in whole litres a
 For every garden, and whatever the meter and the weather do:
 
 - The open zones never ask for more than the tap can supply.
-- Every zone gets its full soak between runs, tests included. A soak is long enough for a whole run's water to soak in.
+- Every zone gets its full soak between runs, tests included. Rain aside, a soak is long enough for a whole run's water to soak in.
 - No zone is open outside the permitted hours, or while the main valve is shut.
 - A zone that's found to be burst stays off until a reset names its alert.
 - Flow with every zone closed shuts the main valve, nothing else does, and it stays shut until a reset names its alert.
