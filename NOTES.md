@@ -1,7 +1,7 @@
 # Notes
 
 ## Open questions
-- **Should a blocked zone go on being watered?** The spec only says that a burst one stays off. A blocked one is left out too, since the meter couldn't vouch for the zones beside it. It's tested again every night, and goes back to work by itself once it flows.
+- **Should a blocked zone go on being watered?** The spec only says that a burst one stays off. A blocked one is left out too, since the meter couldn't vouch for the zones beside it. It's tested again in its turn, which is usually every night, and goes back to work by itself once it flows.
 - **May a test run outside the permitted hours, or cut a soak short?** It's taken that it may not. So a fault that shows as the hours end is reported at once, but its zone is named the next night.
 
 ## Rules that must always hold
@@ -21,9 +21,9 @@
 - Rain stops runs and tests until it's over.
 - The meter may be 0.5 L/min out while zones are open. With all of them closed, any flow is a leak.
 - Water from a minute that the meter disagreed with isn't added to any zone's moisture.
-- A test lasts a minute. Once one is due, no new run starts until it's done.
+- A test lasts a minute. Once one is due, no new run starts until it's done. A zone that's suspected or reset is tested ahead of everything else.
 - A zone that's reset is tested alone before it's watered again. Resetting what isn't shut off does nothing, and succeeds.
-- A blocked zone is tested again at the first chance 12 hours after its last test. There's no new alert if it's still blocked.
+- A blocked zone is due for another test 12 hours after its last, once the zones that have gone longer without a run have had their turns. There's no new alert if it's still blocked.
 - A stuck valve is reported as a leak in the main, since closing zones can't tell the two apart. A leak that's mended just as a zone's test ends is taken for a burst in that zone.
 - A zone under 15% moist is reported as dry, and not again until it has recovered.
 - The latest 10,000 alerts are kept, and 1,000 sitters can watch at once. A restart ends every watch. An alert number that hasn't been reached is refused.

@@ -257,7 +257,7 @@ fn Controller.blame(edit self, test: FailedTest, edit alerts: Alerts) {
 fn Controller.open_next(edit self) {
   proved require @stage is :watering and @main_valve is :open and is_permitted(@hours, @now)
 
-  if @zones.find_where(zone => zone.is_due_for_test(@now)) is some(at) {
+  if schedule.next_test(@zones, @now) is some(at) {
     // The runs that are under way finish first.
     if demand(@zones, @now) == 0 {
       @zones[at].run_ends = @now + 1

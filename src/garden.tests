@@ -3,6 +3,7 @@ import ./calendar { TimeOfDay, minutes_per_day }
 import ./plan { Hours, Plants, Slope, Soil, ZonePlan }
 import ./plumbing { Pipe }
 import ./samples { sample_plan }
+import ./zone { Zone }
 
 const zone_count = 5
 
@@ -32,11 +33,12 @@ fn Layout.plan(self) -> Plan {
 }
 
 // `last_open` is the latest minute that the valve was open in, and `pipe_then` is the pipe as it
-// was in that minute.
+// was in that minute. `minutes_waited` counts only those in which a valve could have been open.
 data Record {
   last_open: Int? = none,
   pipe_then: Pipe = :sound,
   run_so_far: Int = 0,
+  minutes_waited: Int = 0,
   is_reported_burst: Bool = false,
 }
 
@@ -46,6 +48,7 @@ type Referee {
   records: List<Record>,
   is_leak_reported: Bool = false,
   was_leaking: Bool = false,
+  was_raining: Bool = false,
 }
 
 fn Referee.new(plan: Plan, seed: Int) -> Referee {
@@ -58,6 +61,7 @@ fn Referee.pass_minutes(edit self, count: Int) {
 
 fn Referee.pass_minute(edit self) {
   flow = @check_valves()
+  @check_waits()
   plumbing = @garden.plumbing
   is_leaking = plumbing.is_main_leaking or plumbing.pipes.has(:stuck)
   seen = @alerts.latest
@@ -84,13 +88,21 @@ fn Referee.pass_minute(edit self) {
   @was_leaking = is_leaking
 }
 
+fn Referee.permitted_minutes(self) -> Int {
+  Hours { from, until } = @garden.controller.hours
+  (until - from - 1).floor_mod(minutes_per_day) + 1
+}
+
+fn Referee.is_in_hours(self) -> Bool {
+  controller = @garden.controller
+  (controller.now - controller.hours.from).floor_mod(minutes_per_day) < @permitted_minutes()
+}
+
 // Returns the flow that the open zones ask for.
 fn Referee.check_valves(edit self) -> Int {
   controller = @garden.controller
   now = controller.now
-  Hours { from, until } = controller.hours
-  is_permitted =
-    (now - from).floor_mod(minutes_per_day) <= (until - from - 1).floor_mod(minutes_per_day)
+  is_permitted = @is_in_hours()
 
   var flow = 0
   for at, zone in controller.zones {
@@ -113,6 +125,38 @@ fn Referee.check_valves(edit self) -> Int {
   flow
 }
 
+// No zone waits for ever. Each of the others may hold it up with a run, a test and the fault that
+// comes between them, and none of those lasts over 30 minutes, or past the end of the hours.
+fn Referee.check_waits(edit self) {
+  could_water = @is_in_hours() and not @was_raining and not @is_leak_reported
+  @was_raining = @garden.weather().rain > 0
+  if not could_water { return }
+
+  longest_wait = 3 * @records.size * min(30, @permitted_minutes())
+  controller = @garden.controller
+  for at, edit record in @records {
+    is_waiting = wants_the_tap(controller.zones[at], controller.now - (record.last_open else 0))
+    record.minutes_waited = if is_waiting { record.minutes_waited + 1 } else { 0 }
+    expect record.minutes_waited <= longest_wait
+  }
+}
+
+// This looks at the soil, and not at whether the controller calls the zone thirsty.
+fn wants_the_tap(zone: Zone, minutes_since_open: Int) -> Bool {
+  minutes_since_open > zone.plan.soak_minutes() and match zone.health {
+    :sound => zone.ground.moisture(zone.plan) < zone.plan.plants.refill_below
+      and zone.ground.minutes_to_fill(zone.plan) > 0
+    :suspect => true
+    :blocked(_) => minutes_since_open > 12 * 60
+    :burst(_) => false
+  }
+}
+
+// A new fault or a reset calls for more tests, so every wait is counted afresh.
+fn Referee.restart_waits(edit self) {
+  for edit record in @records { record.minutes_waited = 0 }
+}
+
 fn Referee.reset_everything(edit self) {
   edit controller = @garden.controller
   if controller.main_valve is :shut(alert) { controller.reset_main(alert, edit @alerts) }
@@ -124,6 +168,16 @@ fn Referee.reset_everything(edit self) {
 
     record.is_reported_burst = false
   }
+}
+
+fn Referee.break_pipes(edit self, faults: [meter.Fault?]) {
+  for at, fault in faults {
+    if fault is some(shown) {
+      @garden.plumbing.pipes[at] = if shown is :burst { :burst } else { :blocked }
+    }
+  }
+
+  @restart_waits()
 }
 
 // Most of a day is quiet, so this goes straight to where a fault would matter.
@@ -153,6 +207,8 @@ test "the rules hold whatever breaks, and whenever it's reset" (layout: Layout, 
       :set_main_leaking(is_leaking) => referee.garden.plumbing.is_main_leaking = is_leaking
       :reset_everything => referee.reset_everything()
     }
+
+    if step is not (:wait(_) | :wait_for_open_valve) { referee.restart_waits() }
   }
 
   referee.pass_minutes(minutes_per_day)
@@ -166,11 +222,7 @@ test "every faulty zone is named within two days of running" (
   hours = Hours { from, until: (from + 4 * 60) % minutes_per_day }
   var referee = Referee.new(Plan { ..layout.plan(), hours }, layout.seed)
   referee.wait_for_open_valve()
-  for at, fault in faults {
-    if fault is some(shown) {
-      referee.garden.plumbing.pipes[at] = if shown is :burst { :burst } else { :blocked }
-    }
-  }
+  referee.break_pipes(faults)
 
   referee.pass_minutes(2 * minutes_per_day)
   has_run = referee.records.map(record => record.pipe_then is not :sound)
@@ -179,6 +231,28 @@ test "every faulty zone is named within two days of running" (
     if has_run[at] and faults[at] == :burst { expect zone.health is :burst(_) }
     if has_run[at] and faults[at] == :blocked { expect zone.health is :blocked(_) }
   }
+}
+
+// The shorter the hours, the easier it is for faulty zones to use them all.
+table Night    | minutes: Int | days_to_watch: Int {
+  one_minute   | 1            | 20
+  two_minutes  | 2            | 20
+  five_minutes | 5            | 20
+  one_hour     | 60           | 10
+  eight_hours  | 480          | 4
+  all_day      | 1440         | 3
+}
+
+test "no zone waits for ever, whichever others are burst or blocked" (
+  layout: Layout,
+  faults: [meter.Fault?; zone_count],
+  night: Night,
+) {
+  from = layout.hours.from
+  hours = Hours { from, until: (from + night.minutes) % minutes_per_day }
+  var referee = Referee.new(Plan { ..layout.plan(), hours }, layout.seed)
+  referee.break_pipes(faults)
+  referee.pass_minutes(night.days_to_watch * minutes_per_day)
 }
 
 test "the other zones stay moist for a month while one is burst and one is blocked" {
@@ -207,4 +281,26 @@ test "a burst and a blockage that would cancel out are both found" {
   referee.pass_minutes(minutes_per_day)
   [first, second] = referee.garden.controller.zones[..] else panic("there are two zones")
   expect first.health is :burst(_) and second.health is :blocked(_)
+}
+
+// Returns two lawns that may be watered for just one minute a night.
+fn garden_with_one_minute() -> Referee {
+  lawn = ZonePlan { name: "a", soil: :loam, slope: :flat, plants: :grass, area: 2, flow: 12 }
+  zones: List<ZonePlan> = [lawn, ZonePlan { ..lawn, name: "b" }]
+  Referee.new(Plan { tap_flow: 12, hours: Hours { from: 600, until: 601 }, zones }, 1)
+}
+
+test "a blocked zone's retests don't keep another from being watered" {
+  var referee = garden_with_one_minute()
+  referee.break_pipes([:blocked, none])
+  referee.pass_minutes(20 * minutes_per_day)
+  expect referee.garden.controller.zones[0].health is :blocked(_)
+  expect referee.records[1].last_open is some(last) and last > 18 * minutes_per_day
+}
+
+test "a blocked zone's retests don't keep another's burst from being found" {
+  var referee = garden_with_one_minute()
+  referee.break_pipes([:blocked, :burst])
+  referee.pass_minutes(20 * minutes_per_day)
+  expect referee.garden.controller.zones[1].health is :burst(_)
 }

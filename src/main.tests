@@ -240,13 +240,17 @@ test "a blocked zone is reported once, and goes back to work when it flows again
     _ = ask("skip 4 12:00")
     expect ask("status").contains("moist, blocked (alert 2)\nbank")
     _ = ask("pipe lawn sound")
+
+    // The roses have waited longer, so the test comes after their run.
+    _ = ask("skip 4 22:00")
+    expect ask("status").contains("moist, watering for 12 min\nbeans")
     _ = ask("skip 5 00:00")
     expect ask("alerts 0") == """
       t ok
       1 day 1 22:01 mismatch lawn: 3.0 L/min, not 14
       2 day 1 22:38 blocked lawn: 2.7 L/min alone, not 14, off until it flows
       3 day 3 07:46 dry lawn: under 15% moist, and wilting
-      4 day 4 22:01 passed lawn: back in service
+      4 day 4 22:13 passed lawn: back in service
 
       """
   })

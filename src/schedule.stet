@@ -6,6 +6,21 @@ import ./zone { Zone, demand }
 // `zone` is a position in the list of zones.
 pub data Run { zone: Size, minutes: Int }
 
+// A suspect is tested before anything else. A blocked zone has to wait its turn, since its retests
+// never end, and could otherwise use up short hours every night.
+pub fn next_test(zones: [Zone], now: Minute) -> Size? {
+  suspect = zones.find_where(zone => zone.health is :suspect and zone.is_due_for_test(now))
+  if suspect is not none { return suspect }
+  if not zones.any(zone => zone.is_due_for_test(now)) { return none }
+
+  first = try zones.find_min_by(zone => {
+    is_due = zone.is_due_for_water(now) or zone.is_due_for_test(now)
+    if is_due { zone.run_ends } else { now }
+  })
+
+  if zones[first].is_due_for_test(now) { first } else { none }
+}
+
 // Zones take turns, and the one whose last run ended longest ago is first. If it has to wait for
 // room at the tap, another may go ahead only with a run that ends before the tap is clear anyway,
 // so small zones can't keep a large one waiting.

@@ -32,3 +32,16 @@ test "a small zone goes ahead of a large one only if that doesn't hold it up" {
   expect next_run(waiting + [dry_zone(7, now + 20)], 20, now)?.zone == 1
   expect next_run(waiting + [dry_zone(7, now + 19)], 20, now) is none
 }
+
+test "a suspect is tested first, and a blocked zone in its turn" {
+  blocked = Zone { ..dry_zone(7, 200), health: :blocked(1) }
+  expect next_test([dry_zone(7, 201), blocked], now) == 1
+  expect next_test([dry_zone(7, 199), blocked], now) is none
+  expect next_test([blocked, Zone { ..blocked, run_ends: 199 }], now) == 1
+  expect next_test([blocked, Zone { ..dry_zone(7, 900), health: :suspect }], now) == 1
+}
+
+test "a blocked zone is left for 12 hours after its last test" {
+  blocked = Zone { ..dry_zone(7, now - 12 * 60), health: :blocked(1) }
+  expect next_test([blocked], now - 1) is none and next_test([blocked], now) == 0
+}
