@@ -9,7 +9,7 @@ import ./calendar { Minute }
 import ./meter { Fault, Reading }
 import ./plan { Flow, Hours, Plan }
 import ./refusal { Refusal }
-import ./schedule
+import ./schedule { has_waited_longest, is_waiting }
 import ./weather { Weather }
 import ./zone { Zone, demand }
 
@@ -87,12 +87,33 @@ spec fn is_alone(zones: [Zone], at: Int, now: Minute) -> Bool {
   every other, zone in zones { zone.is_open(now) == (other == at) }
 }
 
-// A zone gets more time only once its last run has soaked in, and a run that's cut short is never
-// backdated, which would shorten the soak after it.
+spec fn meter_agrees(reading: Reading, zones: [Zone], now: Minute) -> Bool {
+  asked = zones.sum(zone => if zone.is_open(now) { zone.plan.flow } else { 0 })
+  (reading - 1000 * asked).abs() <= 500
+}
+
+spec fn is_busy_if_wanted(zones: [Zone], now: Minute) -> Bool {
+  not are_closed(zones, now) or every zone in zones { not is_waiting(zone, now) }
+}
+
+// Only a suspect may hold up a zone that has gone longer without a run. Any other goes ahead of it
+// only with a run that ends no later than one that was under way.
+spec fn takes_turns(before: [Zone], after: [Zone], now: Minute) -> Bool {
+  before.size == after.size and every at, zone in after {
+    if zone.run_ends > before[at].run_ends and zone.health is not :suspect {
+      has_waited_longest(before[at].run_ends, after, now)
+        or any other in before { zone.run_ends <= other.run_ends }
+    }
+  }
+}
+
+// A zone gets more time only once its last run has soaked in, and then at most a run's worth. A run
+// that's cut short is never backdated, which would shorten the soak after it.
 spec fn keeps_soak(before: Zone, after: Zone, now: Int) -> Bool {
   after.plan == before.plan
     and if after.run_ends > before.run_ends {
       now - before.run_ends >= before.plan.soak_minutes()
+        and after.run_ends - now <= before.plan.run_minutes()
     } else {
       after.run_ends == before.run_ends or after.run_ends >= now
     }
@@ -118,7 +139,7 @@ pub fn Controller.tick(edit self, reading: Reading, weather: Weather, edit alert
     == (old @main_valve is :shut(_) or (reading > 0 and are_closed(old @zones, old @now)))
 
   // If the meter is over half a litre out, every zone closes, and none that was open is trusted.
-  claim if (reading - 1000 * demand(old @zones, old @now)).abs() > 500 {
+  claim if not meter_agrees(reading, old @zones, old @now) {
     are_closed(@zones, @now) and every at, zone in old @zones {
       if zone.is_open(old @now) { @zones[at].health is not :sound }
     }
@@ -141,6 +162,18 @@ pub fn Controller.tick(edit self, reading: Reading, weather: Weather, edit alert
     }
   }
 
+  // Unless the meter, the rain or the hours stop it, no run is cut short, and the tap isn't left
+  // idle while a zone is waiting.
+  claim if meter_agrees(reading, old @zones, old @now)
+      and weather.rain == 0
+      and is_permitted(@hours, @now) {
+    (every at, zone in old @zones { @zones[at].run_ends >= zone.run_ends })
+      and (@main_valve is :shut(_) or is_busy_if_wanted(@zones, @now))
+  }
+
+  claim takes_turns(old @zones, @zones, @now)
+  claim every zone in @zones { zone.has_right_thirst() }
+
   began = @now
   asked = demand(@zones, began)
 
@@ -149,19 +182,11 @@ pub fn Controller.tick(edit self, reading: Reading, weather: Weather, edit alert
   prove if @stage is :testing(at) { asked == @zones[at].plan.flow }
 
   fault = meter.fault_shown(reading, asked)
-  stage = replace(edit @stage, :watering)
-  @now += 1
+  stage = @stage
 
   // After a disagreement, a minute with every zone closed shows whether the main is leaking.
-  may_water = fault is none and weather.rain == 0 and @hours.permit(calendar.time_of(@now))
-  for edit zone in @zones {
-    // If the meter disagrees, nobody knows where the water went, so no zone is credited with it.
-    was_watered = zone.is_open(began) and fault is none
-    was_wilting = zone.is_wilting
-    zone.pass_minute(if was_watered { zone.plan.sprinkle() } else { 0 }, weather)
-    if zone.is_wilting and not was_wilting { _ = alerts.raise(@now, :dry(zone.plan.name)) }
-    if not may_water { zone.close(@now) }
-  }
+  may_water = fault is none and weather.rain == 0 and @hours.permit(calendar.time_of(began + 1))
+  @end_minute(fault, may_water, weather, edit alerts)
 
   match stage {
     _ if asked == 0 and reading > 0 => @shut_main(reading, edit alerts)
@@ -171,6 +196,35 @@ pub fn Controller.tick(edit self, reading: Reading, weather: Weather, edit alert
   }
 
   if may_water and @main_valve is :open { @open_next() }
+}
+
+fn Controller.end_minute(
+  edit self,
+  fault: Fault?,
+  may_water: Bool,
+  weather: Weather,
+  edit alerts: Alerts,
+) {
+  proved require if may_water { is_permitted(@hours, @now + 1) }
+  claim @now == old @now + 1 and @stage is :watering
+  claim every at, zone in old @zones {
+    @zones[at].health == zone.health
+      and @zones[at].run_ends == if may_water { zone.run_ends } else { min(zone.run_ends, @now) }
+  }
+
+  claim every zone in @zones { zone.has_right_thirst() }
+
+  began = @now
+  @now += 1
+  @stage = :watering
+  for edit zone in @zones {
+    // If the meter disagrees, nobody knows where the water went, so no zone is credited with it.
+    was_watered = zone.is_open(began) and fault is none
+    was_wilting = zone.is_wilting
+    zone.pass_minute(if was_watered { zone.plan.sprinkle() } else { 0 }, weather)
+    if zone.is_wilting and not was_wilting { _ = alerts.raise(@now, :dry(zone.plan.name)) }
+    if not may_water { zone.close(@now) }
+  }
 }
 
 // ## Resets
@@ -256,6 +310,15 @@ fn Controller.blame(edit self, test: FailedTest, edit alerts: Alerts) {
 // could cancel out.
 fn Controller.open_next(edit self) {
   proved require @stage is :watering and @main_valve is :open and is_permitted(@hours, @now)
+  proved require every zone in @zones { zone.has_right_thirst() }
+  claim @now == old @now and @stage is not :confirming(_)
+  claim every at, zone in old @zones {
+    @zones[at].run_ends >= zone.run_ends
+      and @zones[at] == Zone { ..zone, run_ends: @zones[at].run_ends }
+  }
+
+  claim is_busy_if_wanted(@zones, @now)
+  claim takes_turns(old @zones, @zones, @now)
 
   if schedule.next_test(@zones, @now) is some(at) {
     // The runs that are under way finish first.

@@ -6,9 +6,41 @@ import ./zone { Zone, demand }
 // `zone` is a position in the list of zones.
 pub data Run { zone: Size, minutes: Int }
 
+// Whether a zone wants the tap, for water or for a test.
+pub spec fn is_waiting(zone: Zone, now: Int) -> Bool {
+  now - zone.run_ends >= zone.plan.soak_minutes() and match zone.health {
+    :sound => zone.is_thirsty
+    :suspect => true
+    :blocked(_) => now - zone.run_ends >= 12 * 60
+    :burst(_) => false
+  }
+}
+
+spec fn wants_water(zone: Zone, now: Int) -> Bool {
+  zone.health is :sound and is_waiting(zone, now)
+}
+
+pub spec fn has_waited_longest(since: Int, zones: [Zone], now: Int) -> Bool {
+  every other in zones {
+    if is_waiting(other, now) { since <= other.run_ends }
+  }
+}
+
 // A suspect is tested before anything else. A blocked zone has to wait its turn, since its retests
 // never end, and could otherwise use up short hours every night.
 pub fn next_test(zones: [Zone], now: Minute) -> Size? {
+  claim match result {
+    some(at) => at < zones.size
+      and is_waiting(zones[at], now)
+      and zones[at].health is not :sound
+      and (zones[at].health is :suspect or has_waited_longest(zones[at].run_ends, zones, now))
+    none => every zone in zones {
+      if is_waiting(zone, now) and zone.health is not :sound {
+        any other in zones { wants_water(other, now) and other.run_ends <= zone.run_ends }
+      }
+    }
+  }
+
   suspect = zones.find_where(zone => zone.health is :suspect and zone.is_due_for_test(now))
   if suspect is not none { return suspect }
   if not zones.any(zone => zone.is_due_for_test(now)) { return none }
@@ -27,9 +59,24 @@ pub fn next_test(zones: [Zone], now: Minute) -> Size? {
 pub fn next_run(zones: [Zone], tap_flow: Flow, now: Minute) -> Run? {
   claim if result is some(run) {
     run.zone < zones.size
-      and zones[run.zone].is_due_for_water(now)
+      and wants_water(zones[run.zone], now)
       and demand(zones, now) + zones[run.zone].plan.flow <= tap_flow
       and 0 <= run.minutes <= zones[run.zone].plan.run_minutes()
+      and (run.minutes > 0 or zones[run.zone].ground.minutes_to_fill(zones[run.zone].plan) == 0)
+  }
+
+  // It's first in line, or else it holds nobody up.
+  claim if result is some(run) {
+    (any zone in zones { now + run.minutes <= zone.run_ends }) or every zone in zones {
+      if wants_water(zone, now) { zones[run.zone].run_ends <= zone.run_ends }
+    }
+  }
+
+  // Nothing opens only if no zone wants water, or one that does has no room.
+  claim if result is none and any zone in zones { wants_water(zone, now) } {
+    any zone in zones {
+      wants_water(zone, now) and demand(zones, now) + zone.plan.flow > tap_flow
+    }
   }
 
   spare_flow = tap_flow - demand(zones, now)
@@ -45,10 +92,19 @@ pub fn next_run(zones: [Zone], tap_flow: Flow, now: Minute) -> Run? {
 }
 
 fn waiting_line(zones: [Zone], now: Minute) -> List<Size> {
-  claim every at in result { at < zones.size and zones[at].is_due_for_water(now) }
+  claim every at in result { at < zones.size and wants_water(zones[at], now) }
+  claim every zone in zones {
+    if wants_water(zone, now) {
+      result.size > 0 and zones[result[0]].run_ends <= zone.run_ends
+    }
+  }
 
   var line = List<Size>()
   for at, zone in zones {
+    invariant every earlier in 0..at {
+      if wants_water(zones[earlier], now) { line.has(earlier) }
+    }
+
     if zone.is_due_for_water(now) { line.push(at) }
   }
 

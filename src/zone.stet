@@ -50,7 +50,19 @@ pub fn Zone.next_run_minutes(self) -> Int {
   min(@plan.run_minutes(), @ground.minutes_to_fill(@plan))
 }
 
+// A zone whose plants want water is thirsty, unless its soil has no room for a minute's more.
+pub spec fn Zone.has_right_thirst(self) -> Bool {
+  has_room = @ground.minutes_to_fill(@plan) > 0
+  if @is_thirsty {
+    has_room
+  } else {
+    not has_room or @ground.moisture(@plan) >= @plan.plants.refill_below
+  }
+}
+
 pub fn Zone.pass_minute(edit self, sprinkled: Depth, weather: Weather) {
+  claim @has_right_thirst()
+
   @ground.pass_minute(@plan, sprinkled + weather.rain, weather.evaporation)
   moisture = @ground.moisture(@plan)
   if moisture < wilting_percent { @is_wilting = true }
