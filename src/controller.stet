@@ -74,6 +74,10 @@ pub type Controller {
     if old @main_valve is :shut(_) { @main_valve == old @main_valve }
   }
 
+  // Only a tick can pass or fail a test, and only a tick or a reset changes a zone's health.
+  claim every pub method except [tick] { @stage == old @stage and @now == old @now }
+  claim every pub method except [tick, reset_zone] { has_same_health(old @zones, @zones) }
+
 // The hours last from 1 minute to a whole day.
 spec fn is_permitted(hours: Hours, now: Int) -> Bool {
   (now - hours.from).floor_mod(24 * 60) <= (hours.until - hours.from - 1).floor_mod(24 * 60)
@@ -90,6 +94,10 @@ spec fn is_alone(zones: [Zone], at: Int, now: Minute) -> Bool {
 spec fn meter_agrees(reading: Reading, zones: [Zone], now: Minute) -> Bool {
   asked = zones.sum(zone => if zone.is_open(now) { zone.plan.flow } else { 0 })
   (reading - 1000 * asked).abs() <= 500
+}
+
+spec fn has_same_health(before: [Zone], after: [Zone]) -> Bool {
+  before.size == after.size and every at, zone in before { after[at].health == zone.health }
 }
 
 spec fn is_busy_if_wanted(zones: [Zone], now: Minute) -> Bool {
@@ -145,6 +153,32 @@ pub fn Controller.tick(edit self, reading: Reading, weather: Weather, edit alert
     }
   }
 
+  // A zone goes back to work just when it was open alone, and the meter agreed.
+  claim every at, zone in old @zones {
+    if zone.health is not :sound {
+      (@zones[at].health is :sound)
+        == (is_alone(old @zones, at, old @now) and (reading - 1000 * zone.plan.flow).abs() <= 500)
+    }
+  }
+
+  // A zone is suspected only if it was sound, and was open when the meter was out.
+  claim every at, zone in old @zones {
+    if zone.health is not :suspect and @zones[at].health is :suspect {
+      zone.health is :sound
+        and zone.is_open(old @now)
+        and not meter_agrees(reading, old @zones, old @now)
+    }
+  }
+
+  // A test that the meter disagrees with fails.
+  claim every at, zone in old @zones {
+    if zone.is_open(old @now)
+        and zone.health is not :sound
+        and not meter_agrees(reading, old @zones, old @now) {
+      @stage is :confirming(test) and test.zone == at
+    }
+  }
+
   // A test fails only if its zone was open alone, and the meter was out in that direction.
   claim if @stage is :confirming(test) {
     flow = 1000 * @zones[test.zone].plan.flow
@@ -160,6 +194,12 @@ pub fn Controller.tick(edit self, reading: Reading, weather: Weather, edit alert
         and test.zone == at
         and (test.fault is :burst) == (zone.health is :burst(_))
     }
+  }
+
+  // And then it always is.
+  claim if old @stage is :confirming(test) and reading == 0 {
+    health = @zones[test.zone].health
+    if test.fault is :burst { health is :burst(_) } else { health is :blocked(_) }
   }
 
   // Unless the meter, the rain or the hours stop it, no run is cut short, and the tap isn't left
@@ -234,10 +274,11 @@ fn Controller.end_minute(
 // Lets a burst or blocked zone be tested again, and so go back to work if it passes.
 pub fn Controller.reset_zone(edit self, at: Size, answered: AlertNumber, edit alerts: Alerts) {
   claim every other, zone in old @zones {
-    if other != at or (zone.health != :burst(answered) and zone.health != :blocked(answered)) {
-      @zones[other].health == zone.health
-    }
+    @zones[other].health
+      == if other == at and zone.shut_off_by() == answered { :suspect } else { zone.health }
   }
+
+  claim fails == ((old @zones)[at].shut_off_by() is some(current) and current != answered)
 
   edit zone = @zones[at]
   (:burst(current) | :blocked(current)) = zone.health else return
@@ -250,6 +291,7 @@ pub fn Controller.reset_zone(edit self, at: Size, answered: AlertNumber, edit al
 // again if the leak is still there.
 pub fn Controller.reset_main(edit self, answered: AlertNumber, edit alerts: Alerts) {
   claim @main_valve == if old @main_valve == :shut(answered) { :open } else { old @main_valve }
+  claim fails == (old @main_valve is :shut(current) and current != answered)
 
   :shut(current) = @main_valve else return
   if answered != current { fail Refusal.wrong_alert(current) }

@@ -25,6 +25,11 @@ pub data Zone {
 
 pub fn Zone.new(plan: ZonePlan) -> Zone { Zone { plan, ground: Ground.new(plan) } }
 
+// The alert that a reset of this zone has to name.
+pub spec fn Zone.shut_off_by(self) -> AlertNumber? {
+  if @health is :burst(alert) | :blocked(alert) { alert } else { none }
+}
+
 pub fn Zone.is_open(self, now: Minute) -> Bool { now < @run_ends }
 
 pub fn Zone.soak_ends(self) -> Minute { @run_ends + @plan.soak_minutes() }
