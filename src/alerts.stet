@@ -29,10 +29,35 @@ pub Alerts is store.Tables
 pub fn Alerts.new() -> Alerts { Alerts {} }
 
 pub fn Alerts.raise(edit self, minute: Minute, take event: Event) -> AlertNumber {
+  claim result == @latest == old @latest + 1
+  claim @event_at(result) == event
+  claim @follows(old self)
+
   @latest += 1
   @kept.put(@latest, Alert { minute, event })
   @kept.remove(@latest - max_kept)
   @latest
+}
+
+pub spec fn Alerts.event_at(self, number: Int) -> Event? { @kept.row(number)?.event }
+
+// The latest event, if any has been raised since `before`.
+pub spec fn Alerts.news(self, before: Alerts) -> Event? {
+  if @latest > before.latest { @event_at(@latest) } else { none }
+}
+
+pub spec fn Alerts.has_only_dry_since(self, before: Alerts) -> Bool {
+  every number in before.latest + 1..=@latest { @event_at(number) is none | some(:dry(_)) }
+}
+
+// No alert has been rewritten, or dropped while it's among the latest 10,000.
+pub spec fn Alerts.follows(self, before: Alerts) -> Bool {
+  @latest >= before.latest and every number: Int {
+    if number <= before.latest {
+      @kept.row(number) == before.kept.row(number)
+        or (@kept.row(number) is none and number <= @latest - 10_000)
+    }
+  }
 }
 
 // The first `count` alerts that come after this number.

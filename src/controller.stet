@@ -4,7 +4,7 @@
 // opened alone for a minute, once it has soaked. A leak in the main would fail that test too, so a
 // zone is blamed only if the meter then stands still for a minute with every zone closed.
 import server/store
-import ./alerts { AlertNumber, Alerts }
+import ./alerts { AlertNumber, Alerts, Event }
 import ./calendar { Minute }
 import ./meter { Fault, Reading }
 import ./plan { Flow, Hours, Plan }
@@ -94,6 +94,17 @@ spec fn is_alone(zones: [Zone], at: Int, now: Minute) -> Bool {
 spec fn meter_agrees(reading: Reading, zones: [Zone], now: Minute) -> Bool {
   asked = zones.sum(zone => if zone.is_open(now) { zone.plan.flow } else { 0 })
   (reading - 1000 * asked).abs() <= 500
+}
+
+// Whether the alert with this number names the zone, and says what its health now is.
+spec fn reports_zone(event: Event, number: Int, zone: Zone) -> Bool {
+  name = zone.plan.name
+  match zone.health {
+    :sound => event is :passed(named) and named == name
+    :suspect => event is :mismatch(suspects, _, _) and suspects.has(name)
+    :burst(alert) => event is :found(named, :burst, _, _) and named == name and alert == number
+    :blocked(alert) => event is :found(named, :blocked, _, _) and named == name and alert == number
+  }
 }
 
 spec fn has_same_health(before: [Zone], after: [Zone]) -> Bool {
@@ -214,6 +225,30 @@ pub fn Controller.tick(edit self, reading: Reading, weather: Weather, edit alert
   claim takes_turns(old @zones, @zones, @now)
   claim every zone in @zones { zone.has_right_thirst() }
 
+  // The sitter is told of every change to a zone's health or the main valve, by a new alert that
+  // names it. Whatever is shut off keeps that alert's number, which is what its reset needs.
+  claim every at, zone in @zones {
+    if zone.health != (old @zones)[at].health {
+      alerts.news(old alerts) is some(event) and reports_zone(event, alerts.latest, zone)
+    }
+  }
+
+  claim if @main_valve != old @main_valve {
+    alerts.news(old alerts) is some(:leak(_)) and @main_valve == :shut(alerts.latest)
+  }
+
+  // No alert blames a zone or the main that it didn't shut off, and earlier ones are left alone.
+  claim every number in (old alerts.latest) + 1..=alerts.latest {
+    match alerts.event_at(number) {
+      some(:found(_, _, _, _)) => alerts.event_at(number) is some(event)
+        and any zone in @zones { reports_zone(event, number, zone) }
+      some(:leak(_)) => @main_valve is :shut(alert) and alert == number
+      else => true
+    }
+  }
+
+  claim alerts.follows(old alerts)
+
   began = @now
   asked = demand(@zones, began)
 
@@ -253,11 +288,14 @@ fn Controller.end_minute(
   }
 
   claim every zone in @zones { zone.has_right_thirst() }
+  claim alerts.follows(old alerts) and alerts.has_only_dry_since(old alerts)
 
   began = @now
   @now += 1
   @stage = :watering
   for edit zone in @zones {
+    invariant alerts.follows(old alerts) and alerts.has_only_dry_since(old alerts)
+
     // If the meter disagrees, nobody knows where the water went, so no zone is credited with it.
     was_watered = zone.is_open(began) and fault is none
     was_wilting = zone.is_wilting
@@ -279,6 +317,10 @@ pub fn Controller.reset_zone(edit self, at: Size, answered: AlertNumber, edit al
   }
 
   claim fails == ((old @zones)[at].shut_off_by() is some(current) and current != answered)
+  claim alerts.follows(old alerts)
+  claim if (old @zones)[at].shut_off_by() == answered {
+    alerts.news(old alerts) is some(:reset(valve)) and valve == @zones[at].plan.name
+  }
 
   edit zone = @zones[at]
   (:burst(current) | :blocked(current)) = zone.health else return
@@ -292,6 +334,10 @@ pub fn Controller.reset_zone(edit self, at: Size, answered: AlertNumber, edit al
 pub fn Controller.reset_main(edit self, answered: AlertNumber, edit alerts: Alerts) {
   claim @main_valve == if old @main_valve == :shut(answered) { :open } else { old @main_valve }
   claim fails == (old @main_valve is :shut(current) and current != answered)
+  claim alerts.follows(old alerts)
+  claim if old @main_valve == :shut(answered) {
+    alerts.news(old alerts) is some(:reset(valve)) and valve == "main"
+  }
 
   :shut(current) = @main_valve else return
   if answered != current { fail Refusal.wrong_alert(current) }
