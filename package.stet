@@ -5,3 +5,6 @@ limits src/main.stet
   may listen on $--listen
   may read $--garden, $BACKUP_SENT
   may edit $--data, data
+
+  // Every change is proved to keep the rules in src/state.stet.
+  nobody may use saved_state.Tx.skip_proof

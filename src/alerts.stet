@@ -39,6 +39,43 @@ pub fn Alerts.raise(edit self, minute: Minute, take event: Event) -> AlertNumber
   @latest
 }
 
+// The first `count` alerts that come after this number.
+pub fn Alerts.after(self, seen: AlertNumber, count: Size) -> List<(Int, Alert)> {
+  @kept.all().after(seen).limit(count).to_list()
+}
+
+// ## What the saved state's rules ask
+// An alert that's too old to be kept is taken to have said what it should.
+
+pub fn Alerts.told_of_leak(self, number: AlertNumber) -> Bool {
+  number <= @latest and (number <= @latest - max_kept or @kept.get(number)?.event is some(:leak(_)))
+}
+
+pub fn Alerts.told_of_fault(self, number: AlertNumber, zone: Str, fault: Fault) -> Bool {
+  number <= @latest
+    and (number <= @latest - max_kept
+      or (@kept.get(number)?.event is some(:found(named, found, _, _))
+        and named == zone
+        and found == fault))
+}
+
+// The valve that the latest alert says was reset, if that alert is new.
+pub fn Alerts.reset_since(self, before: Alerts) -> Text? {
+  if @latest > before.latest and @kept.get(@latest)?.event is some(:reset(valve)) {
+    valve
+  } else {
+    none
+  }
+}
+
+pub fn Alerts.keeps_history_of(self, before: Alerts) -> Bool {
+  @latest >= before.latest and @kept.all_changes(before.kept, (number, _, alert) => {
+    number > before.latest or (alert is none and number <= @latest - max_kept)
+  })
+}
+
+// ## Terms for claims
+
 pub spec fn Alerts.event_at(self, number: Int) -> Event? { @kept.row(number)?.event }
 
 // The latest event, if any has been raised since `before`.
@@ -58,11 +95,6 @@ pub spec fn Alerts.follows(self, before: Alerts) -> Bool {
         or (@kept.row(number) is none and number <= @latest - 10_000)
     }
   }
-}
-
-// The first `count` alerts that come after this number.
-pub fn Alerts.after(self, seen: AlertNumber, count: Size) -> List<(Int, Alert)> {
-  @kept.all().after(seen).limit(count).to_list()
 }
 
 test "only the latest alerts are kept, and they keep their numbers" {

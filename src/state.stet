@@ -4,6 +4,7 @@ import server/store
 import ./alerts { AlertNumber, Alerts }
 import ./calendar { Minute }
 import ./garden { Garden }
+import ./lockouts
 import ./plan { Plan }
 import ./plumbing { Pipe }
 import ./refusal { Refusal }
@@ -17,8 +18,41 @@ pub type State { planted: Garden? = none, pub readonly alerts: Alerts = Alerts.n
 pub State is store.Tables
 
 pub State is saved_state.Stored {
-  // The rules are the controller's claims, since one change can span many minutes.
-  fn rules(_before: State, _after: State, edit _tx: saved_state.Tx) {}
+  fn rules(before: State, after: State, edit tx: saved_state.Tx) {
+    kept_history =
+      tx.keeps_rule("no alert is rewritten or lost", after.alerts.keeps_history_of(before.alerts))
+    proved require kept_history
+
+    old_garden = before.planted else return
+    kept_garden = tx.keeps_rule(
+      "the garden carries on from where it was",
+      after.planted is some(garden)
+        and lockouts.carries_on(old_garden.controller, garden.controller),
+    )
+    proved require kept_garden
+
+    new_garden = after.planted else return
+    was = old_garden.controller
+    now = new_garden.controller
+    reset = after.alerts.reset_since(before.alerts)
+    kept_off = tx.keeps_rule(
+      "a burst zone stays off until it's reset",
+      lockouts.keeps_bursts_off(was, now, reset),
+    )
+    proved require kept_off
+
+    kept_shut = tx.keeps_rule(
+      "the main stays shut until it's reset",
+      lockouts.keeps_main_shut(was, now, reset),
+    )
+    proved require kept_shut
+
+    kept_told = tx.keeps_rule(
+      "whatever is shut off is reported",
+      lockouts.reports_shut_offs(was, now, before.alerts.latest, after.alerts),
+    )
+    proved require kept_told
+  }
 }
 
 pub const database = saved_state.Database<State>.new()
@@ -49,7 +83,16 @@ pub fn State.set_main_leaking(edit self, is_leaking: Bool) {
 
 pub fn State.pass_minutes(edit self, count: Int) {
   edit garden = @planted else panic("main plants the garden")
-  for _ in 0..count { garden.pass_minute(edit @alerts) }
+  spec was = garden.controller
+  for _ in 0..count {
+    invariant @alerts.follows(old @alerts)
+    invariant lockouts.carries_on(was, garden.controller)
+    invariant lockouts.keeps_bursts_off(was, garden.controller, none)
+    invariant lockouts.keeps_main_shut(was, garden.controller, none)
+    invariant lockouts.reports_shut_offs(was, garden.controller, old @alerts.latest, @alerts)
+
+    garden.pass_minute(edit @alerts)
+  }
 }
 
 pub fn State.reset(edit self, valve: Str, answered: AlertNumber) {
