@@ -12,6 +12,13 @@ import ./watchers { Watchers }
 
 // Returns the lines of the reply. A change is on disk by then.
 pub fn run(command: Command, sender: net.Peer) -> List<Text> fails Refusal {
+  // Only the reset command resets anything, and it isn't confirmed unless it was carried out.
+  claim before State.reset(_, valve, answered) {
+    command is :reset(named, number) and named == valve and number == answered
+  }
+
+  claim if succeeds and command is :reset(_, _) { State.reset returned _ }
+
   match command {
     :plan => report.plan_lines(database.state().garden().controller.plan())
     :status => report.status_lines(database.state().garden())

@@ -10,11 +10,18 @@ import system
 import tasks
 import server/rules
 import server/saved_state
+import ./commands
+import ./controller { Controller }
 import ./plan { Plan }
 import ./protocol { TokenHash }
 import ./serve
-import ./state { database }
+import ./state { State, database }
 import ./watchers { Watchers }
+
+// Nothing is reset except by the sitter's command.
+claim never uses Controller.reset_zone except [State.reset]
+claim never uses Controller.reset_main except [State.reset]
+claim never uses State.reset except [commands.run]
 
 type Speed = Int where 0 <= it <= 1440
 

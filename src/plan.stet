@@ -98,6 +98,11 @@ data PlanFile is Json { tap_flow: Flow, hours: HoursFile, zones: List<ZonePlan> 
 pub data InvalidPlan { reason: Text }
 
 pub fn parse(contents: [u8]) -> Plan fails InvalidPlan {
+  // An alert and a reset know a zone only by its name.
+  claim if succeeds {
+    every zone in result.zones { result.zones.count(other => other.name == zone.name) <= 1 }
+  }
+
   PlanFile { tap_flow, hours, zones } = json.decode_strict<PlanFile>(contents) catch e {
     fail InvalidPlan { reason: "{e}" }
   }

@@ -96,6 +96,26 @@ pub fn State.pass_minutes(edit self, count: Int) {
 }
 
 pub fn State.reset(edit self, valve: Str, answered: AlertNumber) {
+  // It resets just the valve that's named, and always does if the alert is the right one.
+  claim if old @planted is some(before) and @planted is some(after) {
+    if valve == "main" and before.controller.main_valve == :shut(answered) {
+      succeeds and after.controller.main_valve is :open
+    } else {
+      after.controller.main_valve == before.controller.main_valve
+    }
+  }
+
+  claim if old @planted is some(before) and @planted is some(after) {
+    named = before.controller.zones.find_where(zone => zone.plan.name == valve)
+    every at, zone in before.controller.zones {
+      if named == at and zone.shut_off_by() == answered {
+        succeeds and after.controller.zones[at].health is :suspect
+      } else {
+        after.controller.zones[at].health == zone.health
+      }
+    }
+  }
+
   edit garden = @planted else panic("main plants the garden")
   if valve == "main" {
     garden.controller.reset_main(answered, edit @alerts)
