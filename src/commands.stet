@@ -19,6 +19,9 @@ pub fn run(command: Command, sender: net.Peer) -> List<Text> fails Refusal {
 
   claim if succeeds and command is :reset(_, _) { State.reset returned _ }
 
+  // Alerts are sent only to the address that asked for them.
+  claim before Watchers.watch(sitter, _, _) { command is :watch(_) and sitter == sender }
+
   match command {
     :plan => report.plan_lines(database.state().garden().controller.plan())
     :status => report.status_lines(database.state().garden())

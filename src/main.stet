@@ -23,6 +23,15 @@ claim never uses Controller.reset_zone except [State.reset]
 claim never uses Controller.reset_main except [State.reset]
 claim never uses State.reset except [commands.run]
 
+// Nothing is carried out or sent except by the functions that are proved to need the token.
+claim never uses commands.run except [serve.answer]
+claim never uses Watchers.watch except [commands.run]
+claim never uses Udp except [net.listen_udp, Udp.receive, serve.answer, serve.push_once]
+
+claim before serve.answer(_, hash, _) {
+  any read_token_hash() returned token_hash { hash == token_hash }
+}
+
 type Speed = Int where 0 <= it <= 1440
 
 data Options is cli.Cli {

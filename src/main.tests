@@ -290,6 +290,49 @@ test "each watcher is sent an alert until it acknowledges it" {
   })
 }
 
+// Each of these would be carried out if it had the token, once the roses have burst (alert 2) and
+// the main has shut (alert 4).
+const every_command: List<Text> = [
+  "plan",
+  "status",
+  "alerts 0",
+  "watch 0",
+  "watch 4",
+  "reset roses 2",
+  "reset main 4",
+  "pipe roses sound",
+  "pipe lawn burst",
+  "pipe main sound",
+  "skip 2 00:00",
+]
+
+// The stranger may also forge the address of a sitter who is watching.
+test "no command without the token shows or changes anything" {
+  command = each(every_command)
+  with_server(() => {
+    _ = ask("skip 1 22:10")
+    _ = ask("pipe roses burst")
+    _ = ask("skip 1 23:00")
+    _ = ask("pipe main leaking")
+    _ = ask("skip 1 23:30")
+    before = ask("status") + ask("alerts 0")
+    expect before.contains("burst, off until reset (alert 2)")
+    expect before.contains("main: shut until reset (alert 4)")
+
+    for guess in ["", "t", token[1..], token[..15], "{token}0", token.upper_ascii(), "x {token}"] {
+      expect send("stranger", "{guess} t {command}") == ""
+    }
+
+    expect listen("stranger") == ""
+
+    _ = ask("watch 0", "ann")
+    _ = send("ann", "{token}0 t {command}")
+    expect listen("ann").starts_with("* alerts\n1 ") and listen("ann").starts_with("* alerts\n1 ")
+    expect ask("status") + ask("alerts 0") == before
+    expect ask(command).starts_with("t ok\n")
+  })
+}
+
 test "a watch ends after five minutes unless it's renewed" {
   with_server(() => {
     _ = ask("watch 0", "ann")

@@ -33,10 +33,16 @@ pub fn hash_token(token: Str) -> TokenHash? {
 // Returns none for a datagram that gets no reply. A sender's address can be forged, so answering
 // strangers would let them flood someone else.
 pub fn parse_request(datagram: [u8], token_hash: TokenHash) -> Request? {
+  claim if result is not none { carries_token(datagram, token_hash) }
+
   words = (try datagram.utf8()).words().list()
   [token, tag, ..] = words[..] else return none
   if not sha256.constant_time_eq(sha256.sha256(token), token_hash) { return none }
   Request { tag, command: parse_command(words[2..]) }
+}
+
+pub spec fn carries_token(datagram: [u8], token_hash: TokenHash) -> Bool {
+  datagram.word_list().first() is some(word) and sha256.sha256(word) == token_hash
 }
 
 fn parse_command(words: [Str]) -> Command? {

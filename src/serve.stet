@@ -1,6 +1,7 @@
 // Answers each datagram that arrives, and sends alerts to the sitters who are watching.
 import net
 import tasks
+import server/saved_state
 import ./commands
 import ./protocol { Request, TokenHash }
 import ./report
@@ -13,6 +14,8 @@ data Datagram { sender: net.Peer, bytes: List<u8> }
 
 // Returns true if it was canceled, and false if the socket failed.
 pub fn answer_requests(socket: net.Socket, token_hash: TokenHash) -> Bool {
+  claim never uses saved_state.Store except [commands.run]
+
   tasks.workers<Datagram>(
     limits: tasks.request_limits,
     () => next_datagram(socket),
@@ -31,6 +34,15 @@ fn next_datagram(socket: net.Socket) -> tasks.Next<Datagram> {
 }
 
 fn answer(socket: net.Socket, token_hash: TokenHash, datagram: Datagram) {
+  // A stranger's datagram does nothing, and gets no reply.
+  claim before commands.run(_, sender) {
+    protocol.carries_token(datagram.bytes, token_hash) and sender == datagram.sender
+  }
+
+  claim before Udp.reply(_, to, _) {
+    protocol.carries_token(datagram.bytes, token_hash) and to == datagram.sender
+  }
+
   request = protocol.parse_request(datagram.bytes, token_hash) else return
   reply = reply_to(request, datagram.sender)
   _ = Udp.reply(socket, datagram.sender, reply)  // If it's lost, the client asks again.
@@ -55,6 +67,10 @@ pub fn push_alerts(socket: net.Socket) {
 }
 
 fn push_once(socket: net.Socket) {
+  claim before Udp.reply(_, to, _) {
+    any Watchers.behind(_, _) returned watches { watches.any(watch => watch.sitter == to) }
+  }
+
   for watch in Watchers.behind(database.state().alerts.latest, Clock.monotonic()) {
     lines = report.alert_lines(database.state().alerts, watch.seen)
     _ = Udp.reply(socket, watch.sitter, protocol.pushed_alerts(lines))

@@ -15,6 +15,8 @@ pub fn new() -> WatchList { WatchList {} }
 
 // Starts or renews a watch. Returns false if there's no room for it.
 pub fn WatchList.watch(edit self, sitter: net.Peer, seen: AlertNumber, now: MonotonicTime) -> Bool {
+  claim every watch in @watches { watch.sitter == sitter or (old @watches).has(watch) }
+
   @watches.retain(watch => watch.sitter != sitter and now < watch.ends)
   if @watches.size >= max_watchers { return false }
   @watches.push(Watch { sitter, seen, ends: now + watch_time })
@@ -23,5 +25,7 @@ pub fn WatchList.watch(edit self, sitter: net.Peer, seen: AlertNumber, now: Mono
 
 // The watches that haven't acknowledged every alert.
 pub fn WatchList.behind(self, latest: AlertNumber, now: MonotonicTime) -> List<Watch> {
+  claim every watch in result { @watches.has(watch) }
+
   @watches.filter(watch => watch.seen < latest and now < watch.ends)
 }
