@@ -398,3 +398,82 @@ test "the clock and the alerts outlast a disk that fails for a while" {
     expect listen("ann").contains("leak main") and since.exit_codes().is_empty()
   })
 }
+
+// ## A sitter who knows only what the alerts say
+
+type SampleZone = lawn | roses | beans
+type ZoneFault = sound | burst | blocked
+
+type Action =
+  | set_pipe(SampleZone, ZoneFault)
+  | set_main_leaking(Bool)
+  | skip_to_next_night
+  | reset_everything
+  | lose_power
+
+type Actions = List<Action> where it.size <= 10
+
+// `shut_off` has each valve that's off, with the kind and the number of the alert that said so.
+type Sitter { day: Int = 0, seen: Int = 0, shut_off: Map<Text, (Text, Int)> = Map() }
+
+// Watches until no more alerts are sent, and expects each of them once, in order.
+fn Sitter.catch_up(edit self) {
+  loop {
+    expect ask("watch {@seen}", "ann") == "t ok\n"
+    pushed = listen("ann").strip_prefix("* alerts\n") else return
+    for line in pushed.lines().filter(line => not line.starts_with("more after")) {
+      words = line.replace(":", "")
+      [number, _, _, _, kind, valve, ..] = words.words().list()[..] else panic("a short alert")
+      @seen += 1
+      expect number == "{@seen}"
+      if kind is "burst" | "blocked" | "leak" { @shut_off[valve] = (kind, @seen) }
+      if kind is "passed" | "reset" { @shut_off.swap_remove(valve) }
+    }
+  }
+}
+
+fn Sitter.check_status(self) {
+  status = ask("status").lines().map(line => copy line)
+  expect status.count(line => line.contains("(alert ")) == @shut_off.size
+  for valve, (kind, number) in @shut_off {
+    expect status.any(line => {
+      line.starts_with("{valve}: ")
+        and line.contains(if kind == "leak" { "shut" } else { kind })
+        and line.ends_with("(alert {number})")
+    })
+  }
+}
+
+fn Sitter.act(edit self, action: Action) {
+  match action {
+    :set_pipe(zone, fault) => expect ask("pipe {zone} {fault}") == "t ok\n"
+    :set_main_leaking(is_leaking) =>
+      expect ask("pipe main {if is_leaking { "leaking" } else { "sound" }}") == "t ok\n"
+    :skip_to_next_night => {
+      @day += 1
+      expect ask("skip {@day} 23:30").starts_with("t ok\n")
+    }
+    :reset_everything => for valve, (_, number) in @shut_off {
+      expect ask("reset {valve} {number}") == "t ok\n"
+    }
+    :lose_power => {
+      power_loss()
+      start([])
+    }
+  }
+
+  @catch_up()
+  @check_status()
+  if action is :reset_everything { expect @shut_off.is_empty() }
+}
+
+test "the alerts that a sitter is sent say just what's off, and how to reset it" (
+  actions: Actions,
+) {
+  with_server(() => {
+    var sitter = Sitter {}
+    for action in actions + [:skip_to_next_night, :skip_to_next_night, :reset_everything] {
+      sitter.act(action)
+    }
+  })
+}
