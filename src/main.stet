@@ -12,6 +12,7 @@ import server/rules
 import server/saved_state
 import ./commands
 import ./controller { Controller }
+import ./garden { Garden }
 import ./plan { Plan }
 import ./protocol { TokenHash }
 import ./serve
@@ -22,6 +23,10 @@ import ./watchers { Watchers }
 claim never uses Controller.reset_zone except [State.reset]
 claim never uses Controller.reset_main except [State.reset]
 claim never uses State.reset except [commands.run]
+
+// There's one controller, and it sees only the garden's own meter and weather.
+claim never uses Controller.new except [State.plant]
+claim never uses Controller.tick except [Garden.pass_minute]
 
 // Nothing is carried out or sent except by the functions that are proved to need the token.
 claim never uses commands.run except [serve.answer]
