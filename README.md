@@ -50,17 +50,41 @@ garden.json is a sample. `tap_flow` and each zone's `flow` are in whole litres a
 - `plants`: grass, flowers, vegetables or shrubs, which sets the roots' depth and thirst
 
 ## What's proved
-For every garden, and whatever the meter and the weather do:
+These hold for every garden, and whatever the meter and the weather do.
 
+**Watering**
 - The open zones never ask for more than the tap can supply.
-- Every zone gets its full soak between runs, tests included. Rain aside, a soak is long enough for a whole run's water to soak in.
+- Every zone gets its full soak between runs, tests included, and no run is longer than `plan` says. Rain aside, a soak is long enough for a whole run's water to soak in.
 - No zone is open outside the permitted hours, or while the main valve is shut.
-- A zone that's found to be burst stays off until a reset names its alert.
-- Flow with every zone closed shuts the main valve, nothing else does, and it stays shut until a reset names its alert.
-- If the meter is over half a litre a minute out, every zone closes.
-- A zone is called burst or blocked only if the meter was out in that direction while it was open alone, and then stood still with every zone closed.
+- While a zone is waiting for water or a test, some zone is open, unless the hours, the rain, the meter or a shut main forbid it. Nothing else cuts a run short.
+- Zones take turns. One goes ahead of a zone that has gone longer without a run only to be tested as a suspect, or with a run that ends no later than one under way.
 
-These don't say that anything ever gets watered or found. That's only tested, as are the moisture and the weather, the length of runs, the simulated pipes, the alerts and their delivery, the token, and what survives a crash or a failing disk. The tests run generated gardens through faults under a referee, and the real server on a simulated network and disk. test/run.py runs the built server at its largest sizes.
+Those are about each minute. That they add up to a limit on how long a zone waits is only tested, as is that a run is long enough to do good. They also take each zone's moisture as given, and working that out is only tested.
+
+**Faults**
+- If the meter is over half a litre a minute out, every zone closes. The sound ones that were open become suspects, and no others do.
+- A zone is called burst or blocked when, and only when, the meter was out in that direction during its test alone, and then stood still with every zone closed.
+- A suspect, blocked or reset zone goes back to work when, and only when, it's open alone and the meter agrees.
+- Flow with every zone closed shuts the main valve, and nothing else does.
+- Each of those changes raises an alert that names the zone or the main, and a shut-off's alert has the number that its reset needs. No alert calls a zone burst or blocked, or the main leaking, unless it's shut off under that number.
+
+That the simulated pipes give such readings, and so that a broken zone is found and a sound one isn't blamed, is only tested. So are the alerts' wording and delivery, and the `dry` alert.
+
+**Resets and saved data**
+- A burst zone stays off, and a shut main stays shut, until a `reset` command names it and its alert. No other command, and no passing of time, does that.
+- Such a reset isn't confirmed unless it was carried out. It opens the main, or leaves the zone waiting for a test, and resets nothing else.
+- No change replaces the garden, winds back its clock, forgets a zone's last run, or rewrites an alert. The latest 10,000 alerts are kept.
+
+The rules in state.stet, which cover the shut-offs, their alerts and that last line, are also checked before each save. The proofs trust Stet's store, and what survives a crash or a failing disk is only tested.
+
+**The token**
+- A datagram whose first word doesn't have the token's SHA-256 hash runs no command, touches no saved data and gets no reply.
+- The only other datagrams that are sent go to an address that sent `watch` with the token.
+
+That says nothing of timing. Reading the token's setting, accepting the right token and reading a command's words are only tested.
+
+## What's tested
+Generated gardens run through faults under a referee, who also limits every zone's wait, with hours as short as a minute. The real server runs on a simulated network and disk, with strangers, sitters who act at once, power losses, and a generated sitter who knows only what the alerts say. Each saved rule is broken on purpose. test/run.py runs the built server at its largest sizes.
 
 ## The code
-In src/, controller.stet decides each minute and has the claims, with zone, schedule, ground, meter and plan beneath it. garden.stet joins it to the made-up weather and plumbing, and state.stet saves that with the alerts. serve.stet takes the datagrams, with protocol, commands, report and watchers.
+In src/, controller.stet decides each minute and has most of the claims, with zone, schedule, ground, meter and plan beneath it. garden.stet joins it to the made-up weather and plumbing, and state.stet saves that with the alerts, under the rules in lockouts.stet. serve.stet takes the datagrams, with protocol, commands, report and watchers. The claims in main.stet say which functions may reset, run a command or send.
