@@ -304,3 +304,16 @@ test "a blocked zone's retests don't keep another's burst from being found" {
   referee.pass_minutes(20 * minutes_per_day)
   expect referee.garden.controller.zones[1].health is :burst(_)
 }
+
+test "the same lawn isn't left with the last minute of every night" {
+  // The hours have room for two whole runs and a minute of a third.
+  lawn = ZonePlan { name: "a", soil: :loam, slope: :flat, plants: :grass, area: 60, flow: 14 }
+  zones: List<ZonePlan> = [lawn, ZonePlan { ..lawn, name: "b" }, ZonePlan { ..lawn, name: "c" }]
+  hours = Hours { from: 5 * 60, until: 6 * 60 + 1 }
+  var referee = Referee.new(Plan { tap_flow: 14, hours, zones }, 1)
+  for _ in 0..30 {
+    referee.pass_minutes(minutes_per_day)
+    moistures = referee.garden.controller.zones.map(zone => zone.ground.moisture(zone.plan))
+    expect moistures.all(moisture => moisture > 0)
+  }
+}
