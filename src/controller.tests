@@ -81,3 +81,39 @@ test "a zone that wilts is reported once, and again only if it has recovered in 
 
   expect alerts.after(0, 2).all(((_, alert)) => alert.event == :dry("lawn"))
 }
+
+// Returns the minutes that each zone is open for, in heat that keeps them all thirsty.
+fn minutes_watered(garden_plan: Plan, days: Int) -> List<Int> {
+  desert = Weather { ..heat, evaporation: plan.millimetre }
+  var controller = Controller.new(garden_plan), alerts = Alerts.new()
+  var watered = List.filled(garden_plan.zones.size, 0)
+  for _ in 0..days * minutes_per_day {
+    controller.tick(demand(controller.zones, controller.now) * meter.litre, desert, edit alerts)
+    for at, zone in controller.zones {
+      if zone.is_open(controller.now) { watered[at] += 1 }
+    }
+  }
+
+  watered
+}
+
+// Hours that are drawn at random seldom fall into step with the turns, so this tries those that do.
+test "zones that are alike share the tap, wherever the hours end" {
+  count = each(2..=4)
+  open_at_once = each(1..=2)
+  area = each(10, 40)
+  zones = List.filled_by(count, at => {
+    plan.ZonePlan { name: "z{at}", soil: :loam, slope: :flat, plants: :grass, area, flow: 10 }
+  })
+
+  length = each(0..count) * zones[0].run_minutes() + each(1, 3, 7)
+  hours = Hours { from: 23 * 60, until: (23 * 60 + length) % minutes_per_day }
+  nights = 18
+  watered = minutes_watered(Plan { tap_flow: 10 * open_at_once, hours, zones }, nights)
+
+  // A turn may be a run that's cut short and then a whole one, so a zone can get twice another's
+  // share. Only one opens in a minute, which can cost the others a few minutes a night.
+  for minutes in watered {
+    expect watered.all(other => other <= 2 * minutes + count * nights)
+  }
+}
