@@ -18,13 +18,14 @@
 - A zone is thirsty once its soil is under 40 to 60% full, by its plants, and is then watered until it's full.
 - A run is as long as it can be without runoff, and at most 30 minutes. A soak is at least 10. A zone that would run off within a minute, or that needs more than the tap, is refused at startup.
 - A new garden starts at 00:00 on day 1, with a soak for every zone.
-- The zone whose last run ended longest ago goes first. Another goes ahead only with a run that ends no later than the last of those under way. At most one zone opens in a minute.
+- The zone whose last turn ended longest ago goes first. Another goes ahead only with a run that ends no later than the last of those under way. At most one zone opens in a minute.
+- A run or a test is a turn. But a zone whose run is cut short by the end of the hours keeps its place in line, though not twice in a row.
 - Rain stops runs and tests until it's over.
 - The meter may be 0.5 L/min out while zones are open. With all of them closed, any flow is a leak.
 - Water from a minute that the meter disagreed with isn't added to any zone's moisture.
 - A test lasts a minute. Once one is due, no new run starts until it's done. A zone that's suspected or reset is tested ahead of everything else.
 - A zone that's reset is tested alone before it's watered again. Resetting what isn't shut off does nothing, and succeeds.
-- A blocked zone is due for another test 12 hours after its last, once the zones that have gone longer without a run have had their turns. There's no new alert if it's still blocked.
+- A blocked zone is due for another test 12 hours after its last, once the zones that have gone longer without a turn have had theirs. There's no new alert if it's still blocked.
 - A stuck valve is reported as a leak in the main, since closing zones can't tell the two apart. A leak that's mended just as a zone's test ends is taken for a burst in that zone.
 - A zone under 15% moist is reported as dry, and not again until it has recovered.
 - The latest 10,000 alerts are kept, and 1,000 sitters can watch at once. A restart ends every watch. An alert number that hasn't been reached is refused.

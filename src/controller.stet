@@ -115,15 +115,28 @@ spec fn is_busy_if_wanted(zones: [Zone], now: Minute) -> Bool {
   not are_closed(zones, now) or every zone in zones { not is_waiting(zone, now) }
 }
 
-// Only a suspect may hold up a zone that has gone longer without a run. Any other goes ahead of it
+// Only a suspect may hold up a zone that has gone longer without a turn. Any other goes ahead of it
 // only with a run that ends no later than one that was under way.
 spec fn takes_turns(before: [Zone], after: [Zone], now: Minute) -> Bool {
   before.size == after.size and every at, zone in after {
     if zone.run_ends > before[at].run_ends and zone.health is not :suspect {
-      has_waited_longest(before[at].run_ends, after, now)
+      has_waited_longest(before[at].place(), after, now)
         or any other in before { zone.run_ends <= other.run_ends }
     }
   }
+}
+
+// A run or a test sends its zone to the back of the line. One that the hours cut short leaves it
+// where it was, but never twice in a row.
+spec fn moves_back(before: Zone, after: Zone, hours: Hours, now: Int) -> Bool {
+  if after.run_ends <= before.run_ends {
+    return after.place() == (before.kept_place else after.run_ends)
+  }
+
+  minutes_left = (hours.until - now).floor_mod(24 * 60)
+  is_cut_short = hours.from != hours.until and after.run_ends - now > minutes_left
+  keeps_place = is_cut_short and before.kept_place is none
+  after.place() == if keeps_place { before.run_ends } else { after.run_ends }
 }
 
 // A zone gets more time only once its last run has soaked in, and then at most a run's worth. A run
@@ -223,6 +236,7 @@ pub fn Controller.tick(edit self, reading: Reading, weather: Weather, edit alert
   }
 
   claim takes_turns(old @zones, @zones, @now)
+  claim every at, zone in old @zones { moves_back(zone, @zones[at], @hours, @now) }
   claim every zone in @zones { zone.has_right_thirst() }
 
   // The sitter is told of every change to a zone's health or the main valve, by a new alert that
@@ -284,6 +298,7 @@ fn Controller.end_minute(
   claim @now == old @now + 1 and @stage is :watering
   claim every at, zone in old @zones {
     @zones[at].health == zone.health
+      and @zones[at].kept_place == zone.kept_place
       and @zones[at].run_ends == if may_water { zone.run_ends } else { min(zone.run_ends, @now) }
   }
 
@@ -402,7 +417,9 @@ fn Controller.open_next(edit self) {
   claim @now == old @now and @stage is not :confirming(_)
   claim every at, zone in old @zones {
     @zones[at].run_ends >= zone.run_ends
-      and @zones[at] == Zone { ..zone, run_ends: @zones[at].run_ends }
+      and @zones[at]
+        == Zone { ..zone, run_ends: @zones[at].run_ends, kept_place: @zones[at].kept_place }
+      and moves_back(zone, @zones[at], @hours, @now)
   }
 
   claim is_busy_if_wanted(@zones, @now)
@@ -411,10 +428,11 @@ fn Controller.open_next(edit self) {
   if schedule.next_test(@zones, @now) is some(at) {
     // The runs that are under way finish first.
     if demand(@zones, @now) == 0 {
-      @zones[at].run_ends = @now + 1
+      @zones[at].open(@now + 1, will_be_cut_short: false)
       @stage = :testing(at)
     }
   } else if schedule.next_run(@zones, @tap_flow, @now) is some(run) {
-    @zones[run.zone].run_ends = @now + run.minutes
+    will_be_cut_short = @hours.cut_short(calendar.time_of(@now), run.minutes)
+    @zones[run.zone].open(@now + run.minutes, will_be_cut_short)
   }
 }

@@ -52,6 +52,11 @@ pub fn Hours.permit(self, time: TimeOfDay) -> Bool {
   if @from < @until { @from <= time < @until } else { time >= @from or time < @until }
 }
 
+// Whether the hours end before a run that starts in them would.
+pub fn Hours.cut_short(self, start: TimeOfDay, minutes: Int) -> Bool {
+  @from != @until and minutes > (@until - start).floor_mod(calendar.minutes_per_day)
+}
+
 // In a command, "main" stands for the main valve.
 fn is_name(text: Str) -> Bool {
   1 <= text.size <= 24

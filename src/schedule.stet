@@ -22,7 +22,7 @@ spec fn wants_water(zone: Zone, now: Int) -> Bool {
 
 pub spec fn has_waited_longest(since: Int, zones: [Zone], now: Int) -> Bool {
   every other in zones {
-    if is_waiting(other, now) { since <= other.run_ends }
+    if is_waiting(other, now) { since <= other.place() }
   }
 }
 
@@ -33,10 +33,10 @@ pub fn next_test(zones: [Zone], now: Minute) -> Size? {
     some(at) => at < zones.size
       and is_waiting(zones[at], now)
       and zones[at].health is not :sound
-      and (zones[at].health is :suspect or has_waited_longest(zones[at].run_ends, zones, now))
+      and (zones[at].health is :suspect or has_waited_longest(zones[at].place(), zones, now))
     none => every zone in zones {
       if is_waiting(zone, now) and zone.health is not :sound {
-        any other in zones { wants_water(other, now) and other.run_ends <= zone.run_ends }
+        any other in zones { wants_water(other, now) and other.place() <= zone.place() }
       }
     }
   }
@@ -47,13 +47,13 @@ pub fn next_test(zones: [Zone], now: Minute) -> Size? {
 
   first = try zones.find_min_by(zone => {
     is_due = zone.is_due_for_water(now) or zone.is_due_for_test(now)
-    if is_due { zone.run_ends } else { now }
+    (not is_due, zone.place())
   })
 
   if zones[first].is_due_for_test(now) { first } else { none }
 }
 
-// Zones take turns, and the one whose last run ended longest ago is first. If it has to wait for
+// Zones take turns, and the one whose last turn ended longest ago is first. If it has to wait for
 // room at the tap, another may go ahead only with a run that ends before the tap is clear anyway,
 // so small zones can't keep a large one waiting.
 pub fn next_run(zones: [Zone], tap_flow: Flow, now: Minute) -> Run? {
@@ -68,7 +68,7 @@ pub fn next_run(zones: [Zone], tap_flow: Flow, now: Minute) -> Run? {
   // It's first in line, or else it holds nobody up.
   claim if result is some(run) {
     (any zone in zones { now + run.minutes <= zone.run_ends }) or every zone in zones {
-      if wants_water(zone, now) { zones[run.zone].run_ends <= zone.run_ends }
+      if wants_water(zone, now) { zones[run.zone].place() <= zone.place() }
     }
   }
 
@@ -94,9 +94,7 @@ pub fn next_run(zones: [Zone], tap_flow: Flow, now: Minute) -> Run? {
 fn waiting_line(zones: [Zone], now: Minute) -> List<Size> {
   claim every at in result { at < zones.size and wants_water(zones[at], now) }
   claim every zone in zones {
-    if wants_water(zone, now) {
-      result.size > 0 and zones[result[0]].run_ends <= zone.run_ends
-    }
+    if wants_water(zone, now) { result.size > 0 and zones[result[0]].place() <= zone.place() }
   }
 
   var line = List<Size>()
@@ -108,6 +106,6 @@ fn waiting_line(zones: [Zone], now: Minute) -> List<Size> {
     if zone.is_due_for_water(now) { line.push(at) }
   }
 
-  line.sort_by(at => zones[at].run_ends)
+  line.sort_by(at => zones[at].place())
   line
 }

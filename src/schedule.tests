@@ -45,3 +45,11 @@ test "a blocked zone is left for 12 hours after its last test" {
   blocked = Zone { ..dry_zone(7, now - 12 * 60), health: :blocked(1) }
   expect next_test([blocked], now - 1) is none and next_test([blocked], now) == 0
 }
+
+test "a run that the hours cut short keeps its zone's place, but not twice in a row" {
+  var zone = dry_zone(7, 100)
+  zone.open(600, will_be_cut_short: true)
+  expect next_run([dry_zone(7, 500), zone], 20, now)?.zone == 1
+  zone.open(700, will_be_cut_short: each(true, false))
+  expect next_run([dry_zone(7, 650), zone], 20, now)?.zone == 0
+}

@@ -13,7 +13,8 @@ pub type Health = sound | suspect | burst(AlertNumber) | blocked(AlertNumber)
 
 // The valve is open until `run_ends`, and the soak is counted from then. A zone is thirsty from
 // when its plants want water until its soil is full, which usually takes several runs. It's
-// wilting from when it's nearly dry until its plants no longer want water.
+// wilting from when it's nearly dry until its plants no longer want water. `kept_place` is where it
+// was in line before its last run, if that run didn't use up its turn.
 pub data Zone {
   plan: ZonePlan,
   ground: Ground,
@@ -21,6 +22,7 @@ pub data Zone {
   is_thirsty: Bool = false,
   is_wilting: Bool = false,
   health: Health = :sound,
+  kept_place: Minute? = none,
 }
 
 pub fn Zone.new(plan: ZonePlan) -> Zone { Zone { plan, ground: Ground.new(plan) } }
@@ -47,6 +49,17 @@ pub fn Zone.is_due_for_test(self, now: Minute) -> Bool {
     :blocked(_) => now - @run_ends >= blocked_retest_minutes
     :sound | :burst(_) => false
   }
+}
+
+// Zones line up for the tap by when their last turn ended.
+pub fn Zone.place(self) -> Minute { @kept_place else @run_ends }
+
+// A run that the hours will cut short doesn't use up the zone's turn, or the same zone could be
+// left with the last minute of every night. The run after it always does, since the hours may be
+// too short for a whole one.
+pub fn Zone.open(edit self, until: Minute, will_be_cut_short: Bool) {
+  @kept_place = if will_be_cut_short and @kept_place is none { @run_ends } else { none }
+  @run_ends = until
 }
 
 pub fn Zone.close(edit self, now: Minute) { @run_ends = min(@run_ends, now) }
