@@ -317,3 +317,23 @@ test "the same lawn isn't left with the last minute of every night" {
     expect moistures.all(moisture => moisture > 0)
   }
 }
+
+test "a run that follows a storm soaks in" {
+  // With this seed, a storm ends at 01:22 on day 3, and leaves the hedge thirsty under a puddle.
+  var referee = Referee.new(sample_plan(), 12)
+  referee.pass_minutes(2 * minutes_per_day + 82)
+  before = referee.garden.controller.zones[4]
+  expect before.is_thirsty and before.ground.puddle == before.plan.slope.max_puddle
+
+  // Nothing evaporates before dawn, so all that's sprinkled should still be there.
+  var sprinkled = 0
+  for _ in 0..120 {
+    controller = referee.garden.controller
+    if controller.zones[4].is_open(controller.now) { sprinkled += before.plan.sprinkle() }
+    referee.pass_minute()
+  }
+
+  after = referee.garden.controller.zones[4].ground
+  expect sprinkled > 0
+  expect after.in_soil + after.puddle - before.ground.in_soil - before.ground.puddle == sprinkled
+}
