@@ -151,6 +151,12 @@ spec fn keeps_soak(before: Zone, after: Zone, now: Int) -> Bool {
     }
 }
 
+// Whether the rest of the zone's run would overflow its puddle, even with no more rain.
+spec fn would_run_off(zone: Zone, now: Int) -> Bool {
+  growth = zone.plan.sprinkle() - zone.plan.soil.intake
+  zone.ground.puddle + (zone.run_ends - now) * growth > zone.plan.slope.max_puddle
+}
+
 pub Controller is store.Row
 
 pub fn Controller.new(garden_plan: Plan) -> Controller {
@@ -233,6 +239,11 @@ pub fn Controller.tick(edit self, reading: Reading, weather: Weather, edit alert
       and is_permitted(@hours, @now) {
     (every at, zone in old @zones { @zones[at].run_ends >= zone.run_ends })
       and (@main_valve is :shut(_) or is_busy_if_wanted(@zones, @now))
+  }
+
+  // No run or test begins whose water would run off.
+  claim every at, zone in @zones {
+    if zone.run_ends > (old @zones)[at].run_ends { not would_run_off(zone, @now) }
   }
 
   claim takes_turns(old @zones, @zones, @now)
