@@ -20,7 +20,7 @@
 - A new garden starts at 00:00 on day 1, with a soak for every zone.
 - The zone whose last turn ended longest ago goes first. Another goes ahead only with a run that ends no later than the last of those under way. At most one zone opens in a minute.
 - A run or a test is a turn. But a zone whose run is cut short by the end of the hours keeps its place in line, though not twice in a row.
-- Rain stops runs and tests until it's over.
+- Rain stops runs and tests from the end of its first minute until it's over. A zone then goes on soaking until its puddle is gone.
 - The meter may be 0.5 L/min out while zones are open. With all of them closed, any flow is a leak.
 - Water from a minute that the meter disagreed with isn't added to any zone's moisture.
 - A test lasts a minute. Once one is due, no new run starts until it's done. A zone that's suspected or reset is tested ahead of everything else.

@@ -54,12 +54,13 @@ These hold for every garden, and whatever the meter and the weather do.
 
 **Watering**
 - The open zones never ask for more than the tap can supply.
-- Every zone gets its full soak between runs, tests included, and no run is longer than `plan` says. Rain aside, a soak is long enough for a whole run's water to soak in.
+- Every zone gets its full soak between runs, tests included, and no run is longer than `plan` says.
+- No run or test begins whose water would run off, counting any rain that's still on the ground.
 - No zone is open outside the permitted hours, or while the main valve is shut.
-- While a zone is waiting for water or a test, some zone is open, unless the hours, the rain, the meter or a shut main forbid it. Nothing else cuts a run short.
+- While a zone that has soaked is waiting for water or a test, some zone is open, unless the hours, the rain, the meter or a shut main forbid it. Nothing else cuts a run short.
 - Zones take turns. One goes ahead of a zone that has gone longer without a turn only to be tested as a suspect, or with a run that ends no later than one under way. A zone whose run the hours cut short keeps its place, but not twice in a row.
 
-Those are about each minute. That they add up to a limit on how long a zone waits is only tested. So is that zones that are alike share the water, with none getting much more than twice another's. They also take each zone's moisture as given, and working that out is only tested.
+Those are about each minute. That they add up to a limit on how long a zone waits is only tested. So is that zones that are alike share the water, with none getting much more than twice another's. They also take the garden file, and each zone's moisture and puddle, as given. Reading the one and working out the others is only tested.
 
 **Faults**
 - If the meter is over half a litre a minute out, every zone closes. The sound ones that were open become suspects, and no others do.

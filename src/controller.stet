@@ -431,6 +431,7 @@ fn Controller.open_next(edit self) {
       and @zones[at]
         == Zone { ..zone, run_ends: @zones[at].run_ends, kept_place: @zones[at].kept_place }
       and moves_back(zone, @zones[at], @hours, @now)
+      and (@zones[at].run_ends == zone.run_ends or not would_run_off(@zones[at], @now))
   }
 
   claim is_busy_if_wanted(@zones, @now)
@@ -443,6 +444,7 @@ fn Controller.open_next(edit self) {
       @stage = :testing(at)
     }
   } else if schedule.next_run(@zones, @tap_flow, @now) is some(run) {
+    proof plan.shorter_run_fits(@zones[run.zone].plan, run.minutes)
     will_be_cut_short = @hours.cut_short(calendar.time_of(@now), run.minutes)
     @zones[run.zone].open(@now + run.minutes, will_be_cut_short)
   }

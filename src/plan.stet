@@ -87,6 +87,11 @@ pub fn ZonePlan.run_minutes(self) -> Int {
   if growth == 0 { longest_run } else { min(@slope.max_puddle / growth, longest_run) }
 }
 
+pub proof fn shorter_run_fits(zone: ZonePlan, minutes: Int) {
+  require 0 <= minutes <= zone.run_minutes()
+  claim minutes * (zone.sprinkle() - zone.soil.intake) <= zone.slope.max_puddle
+}
+
 // The minutes that a whole run's puddle takes to soak in.
 pub fn ZonePlan.soak_minutes(self) -> Int {
   claim result >= 10

@@ -53,7 +53,7 @@ fn activity(zone: Zone, now: Minute) -> Text {
 
 fn watering_activity(zone: Zone, now: Minute) -> Text {
   if zone.is_open(now) { return "watering for {zone.run_ends - now} min" }
-  if not zone.has_soaked(now) { return "soaking for {zone.soak_ends() - now} min" }
+  if not zone.has_soaked(now) { return "soaking for {zone.soak_minutes_left(now)} min" }
   if zone.is_thirsty { "waiting" } else { "idle" }
 }
 

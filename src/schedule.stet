@@ -8,12 +8,14 @@ pub data Run { zone: Size, minutes: Int }
 
 // Whether a zone wants the tap, for water or for a test.
 pub spec fn is_waiting(zone: Zone, now: Int) -> Bool {
-  now - zone.run_ends >= zone.plan.soak_minutes() and match zone.health {
-    :sound => zone.is_thirsty
-    :suspect => true
-    :blocked(_) => now - zone.run_ends >= 12 * 60
-    :burst(_) => false
-  }
+  now - zone.run_ends >= zone.plan.soak_minutes()
+    and zone.ground.puddle == 0
+    and match zone.health {
+      :sound => zone.is_thirsty
+      :suspect => true
+      :blocked(_) => now - zone.run_ends >= 12 * 60
+      :burst(_) => false
+    }
 }
 
 spec fn wants_water(zone: Zone, now: Int) -> Bool {

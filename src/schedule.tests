@@ -21,6 +21,12 @@ test "a zone waits out its soak, and isn't watered unless it's thirsty" {
   expect next_run([Zone { ..dry_zone(7, 0), is_thirsty: false }], 20, now) is none
 }
 
+test "a zone under a puddle is neither watered nor tested" {
+  flooded = Zone { ..dry_zone(7, 0), ground: Ground { in_soil: 0, puddle: 1 } }
+  expect next_run([flooded, dry_zone(7, 500)], 20, now)?.zone == 1
+  expect next_test([Zone { ..flooded, health: each(:suspect, :blocked(1)) }], now) is none
+}
+
 test "a zone can take the last litre of the tap, and no more" {
   zones = [dry_zone(14, now + 5), dry_zone(7, 0)]
   expect next_run(zones, 21, now)?.zone == 1

@@ -34,9 +34,12 @@ pub spec fn Zone.shut_off_by(self) -> AlertNumber? {
 
 pub fn Zone.is_open(self, now: Minute) -> Bool { now < @run_ends }
 
-pub fn Zone.soak_ends(self) -> Minute { @run_ends + @plan.soak_minutes() }
+// A soak also lasts until any rain has soaked in, since a run needs all the room in the puddle.
+pub fn Zone.soak_minutes_left(self, now: Minute) -> Int {
+  max(@run_ends + @plan.soak_minutes() - now, @ground.puddle.ceil_div(@plan.soil.intake))
+}
 
-pub fn Zone.has_soaked(self, now: Minute) -> Bool { now >= @soak_ends() }
+pub fn Zone.has_soaked(self, now: Minute) -> Bool { @soak_minutes_left(now) == 0 }
 
 pub fn Zone.is_due_for_water(self, now: Minute) -> Bool {
   @health is :sound and @is_thirsty and @has_soaked(now)
