@@ -1,0 +1,23 @@
+import ./plan { Hours }
+import ./samples { sample_plan }
+
+const evening = 22 * 60
+
+// Returns the sample garden on its first evening, which is dry, just as its hours begin.
+fn garden_with_hours(length: Int) -> Garden {
+  hours = Hours { from: evening, until: (evening + length) % calendar.minutes_per_day }
+  var garden = Garden.new(Plan { ..sample_plan(), hours }, 1)
+  garden.wait(evening)
+  garden
+}
+
+fn Garden.wait(edit self, minutes: Int) {
+  var alerts = Alerts.new()
+  for _ in 0..minutes { @pass_minute(edit alerts) }
+}
+
+test "status doesn't show a run going on after the hours end" {
+  var garden = garden_with_hours(15)
+  garden.wait(14)
+  expect status_lines(garden).has("lawn: 45% moist, watering for 1 min")
+}
