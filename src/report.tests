@@ -21,3 +21,20 @@ test "status doesn't show a run going on after the hours end" {
   garden.wait(14)
   expect status_lines(garden).has("lawn: 45% moist, watering for 1 min")
 }
+
+test "a valve closes just when status says that it will" {
+  length = each(1..=120)
+  var garden = garden_with_hours(length)
+  for _ in 0..length {
+    for at, zone in garden.controller.zones {
+      if not zone.is_open(garden.controller.now) { continue }
+      var later = copy garden
+      while later.controller.zones[at].is_open(later.controller.now) { later.wait(1) }
+
+      minutes = later.controller.now - garden.controller.now
+      expect status_lines(garden)[3 + at].ends_with("watering for {minutes} min")
+    }
+
+    garden.wait(1)
+  }
+}
