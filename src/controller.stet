@@ -445,7 +445,7 @@ fn Controller.open_next(edit self) {
     }
   } else if schedule.next_run(@zones, @tap_flow, @now) is some(run) {
     proof plan.shorter_run_fits(@zones[run.zone].plan, run.minutes)
-    will_be_cut_short = @hours.cut_short(calendar.time_of(@now), run.minutes)
+    will_be_cut_short = @hours.room_for(calendar.time_of(@now), run.minutes) < run.minutes
     @zones[run.zone].open(@now + run.minutes, will_be_cut_short)
   }
 }

@@ -52,9 +52,10 @@ pub fn Hours.permit(self, time: TimeOfDay) -> Bool {
   if @from < @until { @from <= time < @until } else { time >= @from or time < @until }
 }
 
-// Whether the hours end before a run that starts in them would.
-pub fn Hours.cut_short(self, start: TimeOfDay, minutes: Int) -> Bool {
-  @from != @until and minutes > (@until - start).floor_mod(calendar.minutes_per_day)
+// How many of these minutes come before the hours end, counting from a time that's in the hours.
+pub fn Hours.room_for(self, start: TimeOfDay, minutes: Int) -> Int {
+  if @from == @until { return minutes }
+  min(minutes, (@until - start).floor_mod(calendar.minutes_per_day))
 }
 
 // In a command, "main" stands for the main valve.

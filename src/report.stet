@@ -1,9 +1,9 @@
 // The lines that the sitter reads.
 import ./alerts { AlertNumber, Alerts, Event }
-import ./calendar { Minute, format_minute, format_time }
+import ./calendar { Minute, format_minute, format_time, time_of }
 import ./garden { Garden }
 import ./meter
-import ./plan { Plan }
+import ./plan { Hours, Plan }
 import ./zone { Zone, demand, wilting_percent }
 
 const alerts_per_reply = 8
@@ -36,23 +36,28 @@ pub fn status_lines(garden: Garden) -> List<Text> {
   ]
   for zone in controller.zones {
     moisture = zone.ground.moisture(zone.plan)
-    lines.push("{zone.plan.name}: {moisture}% moist, {activity(zone, controller.now)}")
+    lines.push(
+      "{zone.plan.name}: {moisture}% moist, {activity(zone, controller.hours, controller.now)}"
+    )
   }
 
   lines
 }
 
-fn activity(zone: Zone, now: Minute) -> Text {
+fn activity(zone: Zone, hours: Hours, now: Minute) -> Text {
   match zone.health {
-    :sound => watering_activity(zone, now)
+    :sound => watering_activity(zone, hours, now)
     :burst(alert) => "burst, off until reset (alert {alert})"
     :blocked(alert) => "blocked (alert {alert})"
     :suspect => if zone.is_open(now) { "being tested" } else { "waiting for a test" }
   }
 }
 
-fn watering_activity(zone: Zone, now: Minute) -> Text {
-  if zone.is_open(now) { return "watering for {zone.run_ends - now} min" }
+fn watering_activity(zone: Zone, hours: Hours, now: Minute) -> Text {
+  if zone.is_open(now) {
+    return "watering for {hours.room_for(time_of(now), zone.run_ends - now)} min"
+  }
+
   if not zone.has_soaked(now) { return "soaking for {zone.soak_minutes_left(now)} min" }
   if zone.is_thirsty { "waiting" } else { "idle" }
 }

@@ -1,4 +1,3 @@
-import ./plan { Hours }
 import ./samples { sample_plan }
 
 const evening = 22 * 60
