@@ -27,7 +27,7 @@ The last reply is:
 `--speed` is the simulated minutes in a second (1 by default), and `--seed` chooses the weather. The simulation is saved in `--data` (./data by default), and carries on from there after a restart. One server plays one garden.
 
 ## Commands
-A request is one datagram of up to 512 bytes, `TOKEN TAG COMMAND`. The reply begins `TAG ok` or `TAG error REASON`, where the tag is any word you like. If no reply comes, send the request again, which is always safe. A datagram without the token gets no reply. The token isn't encrypted, so use a VPN to reach the server from elsewhere.
+A request is one datagram of up to 512 bytes, `TOKEN TAG COMMAND`. The reply begins `TAG ok` or `TAG error REASON`, where the tag is any word you like. If no reply comes, send the request again. A repeat does no harm, except that a late copy of a `pipe` can undo a later one. A datagram without the token gets no reply. The token isn't encrypted, so use a VPN to reach the server from elsewhere.
 
 | Command | What it does |
 |-|-|
@@ -55,12 +55,12 @@ These hold for every garden, and whatever the meter and the weather do.
 **Watering**
 - The open zones never ask for more than the tap can supply.
 - Every zone gets its full soak between runs, tests included, and no run is longer than `plan` says.
-- No run or test begins whose water would run off, counting any rain that's still on the ground.
+- No run or test begins whose water would run off, counting any rain that's still on the ground. Rain that starts during a run can still cause a minute's runoff.
 - No zone is open outside the permitted hours, or while the main valve is shut.
 - While a zone that has soaked is waiting for water or a test, some zone is open, unless the hours, the rain, the meter or a shut main forbid it. Nothing else cuts a run short.
 - Zones take turns. One goes ahead of a zone that has gone longer without a turn only to be tested as a suspect, or with a run that ends no later than one under way. A zone whose run the hours cut short keeps its place, but not twice in a row.
 
-Those are about each minute. That they add up to a limit on how long a zone waits is only tested. So is that zones that are alike share the water, with none getting much more than twice another's. They also take the garden file, and each zone's moisture and puddle, as given. Reading the one and working out the others is only tested.
+Those are about each minute. It's only tested that they add up to a limit on how long a zone waits, and that no zone gets much more than twice the water of one like it. Reading the garden file, working out each zone's moisture and puddle, and what `plan` and `status` print are only tested too.
 
 **Faults**
 - If the meter is over half a litre a minute out, every zone closes. The sound ones that were open become suspects, and no others do.
