@@ -25,6 +25,10 @@ pub fn run(command: Command, sender: net.Peer) -> List<Text> fails Refusal {
   match command {
     :plan => report.plan_lines(database.state().garden().controller.plan())
     :status => report.status_lines(database.state().garden())
+    :orders => {
+      state = database.state()
+      report.order_lines(state.latest_order.number, state.garden())
+    }
     :alerts(seen) => {
       check_was_raised(seen)
       report.alert_lines(database.state().alerts, seen)
@@ -36,6 +40,10 @@ pub fn run(command: Command, sender: net.Peer) -> List<Text> fails Refusal {
     }
     :reset(valve, answered) => {
       change(state => state.reset(valve, answered))
+      []
+    }
+    :order(order, number) => {
+      change(state => state.give_order(order, number))
       []
     }
     :skip(to) => {

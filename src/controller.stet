@@ -7,6 +7,7 @@ import server/store
 import ./alerts { AlertNumber, Alerts, Event }
 import ./calendar { Minute }
 import ./meter { Fault, Reading }
+import ./orders { Level }
 import ./plan { Flow, Hours, Plan }
 import ./refusal { Refusal }
 import ./schedule { has_waited_longest, is_waiting }
@@ -370,6 +371,10 @@ pub fn Controller.reset_main(edit self, answered: AlertNumber, edit alerts: Aler
   @main_valve = :open
   _ = alerts.raise(@now, :reset("main"))
 }
+
+// ## Orders
+
+pub fn Controller.keep(edit self, at: Size, level: Level?) { @zones[at].ordered_level = level }
 
 // ## Finding faults
 

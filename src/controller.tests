@@ -117,3 +117,19 @@ test "zones that are alike share the tap, wherever the hours end" {
     expect watered.all(other => other <= 2 * minutes + count * nights)
   }
 }
+
+// ## Orders
+
+// Returns the sample lawn, after a still minute at this moisture.
+fn after_minute_at(moisture: Int, take lawn: Zone) -> Zone {
+  lawn.ground.in_soil = lawn.plan.capacity() * moisture / 100
+  lawn.pass_minute(0, Weather { ..heat, evaporation: 0 })
+  lawn
+}
+
+test "an ordered level replaces the plants' for thirst, but not for recovery from wilting" {
+  level = each(20, 90)
+  lawn = Zone { ..Zone.new(sample_plan().zones[0]), ordered_level: level, is_wilting: true }
+  expect after_minute_at(level - 1, lawn).is_thirsty and not after_minute_at(level, lawn).is_thirsty
+  expect after_minute_at(49, lawn).is_wilting and not after_minute_at(50, lawn).is_wilting
+}

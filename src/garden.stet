@@ -3,6 +3,7 @@ import random
 import ./alerts { Alerts }
 import ./controller { Controller }
 import ./meter { Reading }
+import ./orders { Order }
 import ./plan { Plan }
 import ./plumbing { Plumbing }
 import ./refusal { Refusal }
@@ -16,6 +17,12 @@ pub fn Garden.new(plan: Plan, seed: Int) -> Garden {
 
 pub fn Garden.zone_called(self, name: Str) -> Size {
   @controller.zones.find_where(zone => zone.plan.name == name) else fail Refusal.no_such_zone
+}
+
+pub fn Garden.carry_out(edit self, order: Order) {
+  match order {
+    :keep(zone, level) => @controller.keep(@zone_called(zone), level)
+  }
 }
 
 pub fn Garden.reading(self) -> Reading {

@@ -295,11 +295,13 @@ test "each watcher is sent an alert until it acknowledges it" {
 const every_command: List<Text> = [
   "plan",
   "status",
+  "orders",
   "alerts 0",
   "watch 0",
   "watch 4",
   "reset roses 2",
   "reset main 4",
+  "keep lawn 90 1",
   "pipe roses sound",
   "pipe lawn burst",
   "pipe main sound",
@@ -315,7 +317,7 @@ test "no command without the token shows or changes anything" {
     _ = ask("skip 1 23:00")
     _ = ask("pipe main leaking")
     _ = ask("skip 1 23:30")
-    before = ask("status") + ask("alerts 0")
+    before = ask("status") + ask("alerts 0") + ask("orders")
     expect before.contains("burst, off until reset (alert 2)")
     expect before.contains("main: shut until reset (alert 4)")
 
@@ -328,7 +330,7 @@ test "no command without the token shows or changes anything" {
     _ = ask("watch 0", "ann")
     _ = send("ann", "{token}0 t {command}")
     expect listen("ann").starts_with("* alerts\n1 ") and listen("ann").starts_with("* alerts\n1 ")
-    expect ask("status") + ask("alerts 0") == before
+    expect ask("status") + ask("alerts 0") + ask("orders") == before
     expect ask(command).starts_with("t ok\n")
   })
 }
@@ -396,6 +398,71 @@ test "the clock and the alerts outlast a disk that fails for a while" {
     expect scenarios.becomes_true(1m, () => ask("pipe main leaking") == "t ok\n")
     wait(2s)
     expect listen("ann").contains("leak main") and since.exit_codes().is_empty()
+  })
+}
+
+// ## Orders
+
+// Skips to this time, and returns the zone's line in the status.
+fn zone_at(time: Str, zone: Str) -> Text {
+  expect ask("skip {time}") == "t ok\nday {time}\n"
+  status = ask("status")
+  status.lines().first_where(line => line.starts_with("{zone}: ")) else panic("no such line")
+}
+
+fn expect_opens_at(zone: Str, minute_before: Str, time: Str) {
+  expect not zone_at(minute_before, zone).contains("watering")
+  expect zone_at(time, zone).contains("watering")
+}
+
+test "keep makes a zone thirsty sooner, and it's then watered until it's full" {
+  with_server(() => {
+    expect ask("orders") == "t ok\nlatest order 0\n"
+    expect ask("keep hedge 90 1") == "t ok\n"
+    expect ask("orders") == "t ok\nlatest order 1\nhedge: keep 90%\n"
+    expect zone_at("1 00:57", "hedge") == "hedge: 45% moist, watering for 22 min"
+
+    expect ask("keep hedge auto 2") == "t ok\n"
+    expect ask("orders") == "t ok\nlatest order 2\n"
+    expect_opens_at("hedge", "1 02:15", "1 02:16")
+    expect_opens_at("hedge", "1 03:34", "1 03:35")
+    expect_opens_at("hedge", "1 04:53", "1 04:54")
+  })
+}
+
+test "an order needs the next number, and only the latest can be repeated" {
+  with_server(() => {
+    expect ask("keep lawn 20 {each(0, 2, Int.max_value())}") == "t error the latest order is 0\n"
+    expect ask("keep lawn 20 1") == "t ok\n" and ask("keep lawn 95 2") == "t ok\n"
+    power_loss()
+    start([])
+
+    expect ask("keep lawn 95 2") == "t ok\n"
+    for order in ["lawn 20 1", "lawn 95 1", "lawn 20 2", "bank 95 2", "lawn 95 4", "pond 95 4"] {
+      expect ask("keep {order}") == "t error the latest order is 2\n"
+    }
+
+    expect ask("keep {each("pond", "main")} 50 3") == "t error there's no such zone\n"
+    expect ask("orders") == "t ok\nlatest order 2\nlawn: keep 95%\n"
+  })
+}
+
+const malformed_orders: List<Text> = [
+  "keep lawn 19 1",
+  "keep lawn 96 1",
+  "keep lawn 96 7",
+  "keep lawn 50% 1",
+  "keep lawn 50",
+  "keep lawn 50 -1",
+  "keep lawn auto 9223372036854775808",
+  "orders 1",
+]
+
+test "an order that's malformed or out of range isn't a command" {
+  with_server(() => {
+    for order in malformed_orders { expect ask(order) == "t error that isn't a command\n" }
+
+    expect ask("orders") == "t ok\nlatest order 0\n"
   })
 }
 

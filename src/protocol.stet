@@ -3,6 +3,7 @@
 import sha256
 import ./alerts { AlertNumber }
 import ./calendar { Minute }
+import ./orders { Level, Order, OrderNumber }
 import ./plumbing { Pipe }
 import ./refusal { Refusal }
 
@@ -13,9 +14,11 @@ pub type TokenHash = [u8; 32]
 pub type Command =
   | plan
   | status
+  | orders
   | alerts(seen: AlertNumber)
   | watch(seen: AlertNumber)
   | reset(valve: Text, answered: AlertNumber)
+  | order(Order, number: OrderNumber)
   | skip(to: Minute)
   | set_pipe(zone: Text, Pipe)
   | set_main_leaking(Bool)
@@ -49,15 +52,23 @@ fn parse_command(words: [Str]) -> Command? {
   match words {
     ["plan"] => :plan
     ["status"] => :status
+    ["orders"] => :orders
     ["alerts", seen] => :alerts(try parse_alert_number(seen))
     ["watch", seen] => :watch(try parse_alert_number(seen))
     ["reset", valve, answered] => :reset(valve, try parse_alert_number(answered))
+    ["keep", zone, "auto", number] => numbered(:keep(zone, none), number)
+    ["keep", zone, percent, number] =>
+      numbered(:keep(zone, try Level.of(try percent.parse_digits(10))), number)
     ["skip", day, time] => :skip(try calendar.parse_minute(day, time))
     ["pipe", "main", "leaking"] => :set_main_leaking(true)
     ["pipe", "main", "sound"] => :set_main_leaking(false)
     ["pipe", zone, pipe] => :set_pipe(zone, try Pipe.from_name(pipe))
     else => none
   }
+}
+
+fn numbered(take order: Order, number: Str) -> Command? {
+  :order(order, try OrderNumber.of(try number.parse_digits(10)))
 }
 
 fn parse_alert_number(text: Str) -> AlertNumber? { AlertNumber.of(try text.parse_digits(10)) }

@@ -1,11 +1,13 @@
 // Why a command wasn't carried out.
 import ./alerts { AlertNumber }
+import ./orders { OrderNumber }
 
 pub type Refusal =
   | not_a_command
   | no_such_zone
   | no_such_alert(latest: AlertNumber)
   | wrong_alert(current: AlertNumber)
+  | wrong_order(latest: OrderNumber)
   | too_far_ahead(max_days: Int)
   | too_many_watchers
   | maybe_unsaved
@@ -16,6 +18,7 @@ pub fn Refusal.reason(self) -> Text {
     :no_such_zone => "there's no such zone"
     :no_such_alert(latest) => "the latest alert is {latest}"
     :wrong_alert(current) => "it was shut off by alert {current}"
+    :wrong_order(latest) => "the latest order is {latest}"
     :too_far_ahead(max_days) => "that's more than {max_days} days ahead"
     :too_many_watchers => "too many sitters are watching"
     :maybe_unsaved => "that may not have been saved, so send it again"

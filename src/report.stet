@@ -3,6 +3,7 @@ import ./alerts { AlertNumber, Alerts, Event }
 import ./calendar { Minute, format_minute, format_time, time_of }
 import ./garden { Garden }
 import ./meter
+import ./orders { OrderNumber }
 import ./plan { Hours, Plan }
 import ./zone { Zone, demand, wilting_percent }
 
@@ -60,6 +61,17 @@ fn watering_activity(zone: Zone, hours: Hours, now: Minute) -> Text {
 
   if not zone.has_soaked(now) { return "soaking for {zone.soak_minutes_left(now)} min" }
   if zone.is_thirsty { "waiting" } else { "idle" }
+}
+
+pub fn order_lines(latest: OrderNumber, garden: Garden) -> List<Text> {
+  var lines: List<Text> = ["latest order {latest}"]
+  for zone in garden.controller.zones {
+    var parts = List<Text>()
+    if zone.ordered_level is some(level) { parts.push("keep {level}%") }
+    if not parts.is_empty() { lines.push("{zone.plan.name}: {parts.join(", ")}") }
+  }
+
+  lines
 }
 
 pub fn alert_lines(alerts: Alerts, seen: AlertNumber) -> List<Text> {

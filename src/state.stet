@@ -5,6 +5,7 @@ import ./alerts { AlertNumber, Alerts }
 import ./calendar { Minute }
 import ./garden { Garden }
 import ./lockouts
+import ./orders { LatestOrder, Order, OrderNumber }
 import ./plan { Plan }
 import ./plumbing { Pipe }
 import ./refusal { Refusal }
@@ -13,7 +14,11 @@ import ./refusal { Refusal }
 const max_skip_days = 30
 
 // `planted` is none only until main has first started.
-pub type State { planted: Garden? = none, pub readonly alerts: Alerts = Alerts.new() }
+pub type State {
+  planted: Garden? = none,
+  pub readonly alerts: Alerts = Alerts.new(),
+  pub readonly latest_order: LatestOrder = LatestOrder {},
+}
 
 pub State is store.Tables
 
@@ -122,6 +127,12 @@ pub fn State.reset(edit self, valve: Str, answered: AlertNumber) {
   } else {
     garden.controller.reset_zone(garden.zone_called(valve), answered, edit @alerts)
   }
+}
+
+pub fn State.give_order(edit self, order: Order, number: OrderNumber) {
+  if not @latest_order.admits(order, number) { return }
+  @garden_to_edit().carry_out(order)
+  @latest_order = LatestOrder { number, order }
 }
 
 // A time that has already come changes nothing, so a datagram that arrives twice does no harm.

@@ -2,6 +2,7 @@
 import ./alerts { AlertNumber }
 import ./calendar { Minute }
 import ./ground { Ground }
+import ./orders { Level }
 import ./plan { Depth, ZonePlan }
 import ./weather { Weather }
 
@@ -12,7 +13,7 @@ const blocked_retest_minutes = 12 * 60
 pub type Health = sound | suspect | burst(AlertNumber) | blocked(AlertNumber)
 
 // The valve is open until `run_ends`, and the soak is counted from then. A zone is thirsty from
-// when its plants want water until its soil is full, which usually takes several runs. It's
+// when it falls under its level until its soil is full, which usually takes several runs. It's
 // wilting from when it's nearly dry until its plants no longer want water. `kept_place` is where it
 // was in line before its last run, if that run didn't use up its turn.
 pub data Zone {
@@ -23,6 +24,7 @@ pub data Zone {
   is_wilting: Bool = false,
   health: Health = :sound,
   kept_place: Minute? = none,
+  ordered_level: Level? = none,
 }
 
 pub fn Zone.new(plan: ZonePlan) -> Zone { Zone { plan, ground: Ground.new(plan) } }
@@ -71,13 +73,14 @@ pub fn Zone.next_run_minutes(self) -> Int {
   min(@plan.run_minutes(), @ground.minutes_to_fill(@plan))
 }
 
-// A zone whose plants want water is thirsty, unless its soil has no room for a minute's more.
+// A zone that's under the sitter's level, or else its plants', is thirsty, unless its soil has no
+// room for a minute's more.
 pub spec fn Zone.has_right_thirst(self) -> Bool {
   has_room = @ground.minutes_to_fill(@plan) > 0
   if @is_thirsty {
     has_room
   } else {
-    not has_room or @ground.moisture(@plan) >= @plan.plants.refill_below
+    not has_room or @ground.moisture(@plan) >= (@ordered_level else @plan.plants.refill_below)
   }
 }
 
@@ -87,7 +90,8 @@ pub fn Zone.pass_minute(edit self, sprinkled: Depth, weather: Weather) {
   @ground.pass_minute(@plan, sprinkled + weather.rain, weather.evaporation)
   moisture = @ground.moisture(@plan)
   if moisture < wilting_percent { @is_wilting = true }
-  if moisture < @plan.plants.refill_below { @is_thirsty = true } else { @is_wilting = false }
+  if moisture >= @plan.plants.refill_below { @is_wilting = false }
+  if moisture < (@ordered_level else @plan.plants.refill_below) { @is_thirsty = true }
   if @ground.minutes_to_fill(@plan) == 0 { @is_thirsty = false }
 }
 

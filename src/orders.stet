@@ -1,0 +1,18 @@
+// The sitter's orders. Datagrams come late or twice, so each order carries the next number.
+import ./refusal { Refusal }
+
+pub type OrderNumber = Int where it >= 0
+pub type Level = Int where 20 <= it <= 95  // percent moist
+
+// A level of none is the plants' own.
+pub type Order = keep(zone: Text, level: Level?)
+
+// The latest order that was accepted, and its number.
+pub data LatestOrder { number: OrderNumber = 0, order: Order? = none }
+
+// Returns false for a repeat of the latest order, and refuses any other that isn't the next.
+pub fn LatestOrder.admits(self, order: Order, number: OrderNumber) -> Bool {
+  if number == @number and @order == order { return false }
+  if number - 1 != @number { fail Refusal.wrong_order(@number) }
+  true
+}
