@@ -44,6 +44,11 @@ pub type Controller {
     }
   }
 
+  // A held zone is never open.
+  claim every zone in @zones {
+    if zone.is_open(@now) { @now >= zone.held_until }
+  }
+
   // A test has the tap to itself for one minute, and nothing is open while it's confirmed.
   claim match @stage {
     :watering => every zone in @zones {
@@ -75,8 +80,10 @@ pub type Controller {
     if old @main_valve is :shut(_) { @main_valve == old @main_valve }
   }
 
-  // Only a tick can pass or fail a test, and only a tick or a reset changes a zone's health.
-  claim every pub method except [tick] { @stage == old @stage and @now == old @now }
+  // Only a tick can pass or fail a test, though a hold can call one off. Only a tick or a reset
+  // changes a zone's health.
+  claim every pub method except [tick] { @now == old @now }
+  claim every pub method except [tick, hold] { @stage == old @stage }
   claim every pub method except [tick, reset_zone] { has_same_health(old @zones, @zones) }
 
 // The hours last from 1 minute to a whole day.
@@ -373,6 +380,17 @@ pub fn Controller.reset_main(edit self, answered: AlertNumber, edit alerts: Aler
 }
 
 // ## Orders
+
+// Keeps a zone closed until this time, in place of any earlier hold.
+pub fn Controller.hold(edit self, at: Size, until: Minute) {
+  // The zone's own test is called off if it's under way, but one that's over keeps its verdict.
+  claim @stage == if old @stage == :testing(at) and @now < until { :watering } else { old @stage }
+
+  @zones[at].held_until = until
+  if not @zones[at].is_held(@now) { return }
+  @zones[at].close(@now)
+  if @stage == :testing(at) { @stage = :watering }
+}
 
 pub fn Controller.keep(edit self, at: Size, level: Level?) { @zones[at].ordered_level = level }
 

@@ -1,11 +1,12 @@
 // The sitter's orders. Datagrams come late or twice, so each order carries the next number.
+import ./calendar { Minute }
 import ./refusal { Refusal }
 
 pub type OrderNumber = Int where it >= 0
 pub type Level = Int where 20 <= it <= 95  // percent moist
 
-// A level of none is the plants' own.
-pub type Order = keep(zone: Text, level: Level?)
+// A hold on "main" is one on every zone, and a level of none is the plants' own.
+pub type Order = hold(valve: Text, until: Minute) | keep(zone: Text, level: Level?)
 
 // The latest order that was accepted, and its number.
 pub data LatestOrder { number: OrderNumber = 0, order: Order? = none }

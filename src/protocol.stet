@@ -56,6 +56,8 @@ fn parse_command(words: [Str]) -> Command? {
     ["alerts", seen] => :alerts(try parse_alert_number(seen))
     ["watch", seen] => :watch(try parse_alert_number(seen))
     ["reset", valve, answered] => :reset(valve, try parse_alert_number(answered))
+    ["hold", valve, day, time, number] =>
+      numbered(:hold(valve, try calendar.parse_minute(day, time)), number)
     ["keep", zone, "auto", number] => numbered(:keep(zone, none), number)
     ["keep", zone, percent, number] =>
       numbered(:keep(zone, try Level.of(try percent.parse_digits(10))), number)

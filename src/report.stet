@@ -37,9 +37,9 @@ pub fn status_lines(garden: Garden) -> List<Text> {
   ]
   for zone in controller.zones {
     moisture = zone.ground.moisture(zone.plan)
-    lines.push(
-      "{zone.plan.name}: {moisture}% moist, {activity(zone, controller.hours, controller.now)}"
-    )
+    doing = activity(zone, controller.hours, controller.now)
+    held = if zone.is_held(controller.now) { ", held" } else { "" }
+    lines.push("{zone.plan.name}: {moisture}% moist, {doing}{held}")
   }
 
   lines
@@ -67,6 +67,10 @@ pub fn order_lines(latest: OrderNumber, garden: Garden) -> List<Text> {
   var lines: List<Text> = ["latest order {latest}"]
   for zone in garden.controller.zones {
     var parts = List<Text>()
+    if zone.is_held(garden.controller.now) {
+      parts.push("held until {format_minute(zone.held_until)}")
+    }
+
     if zone.ordered_level is some(level) { parts.push("keep {level}%") }
     if not parts.is_empty() { lines.push("{zone.plan.name}: {parts.join(", ")}") }
   }

@@ -10,6 +10,7 @@ pub data Run { zone: Size, minutes: Int }
 pub spec fn is_waiting(zone: Zone, now: Int) -> Bool {
   now - zone.run_ends >= zone.plan.soak_minutes()
     and zone.ground.puddle == 0
+    and now >= zone.held_until
     and match zone.health {
       :sound => zone.is_thirsty
       :suspect => true

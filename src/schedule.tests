@@ -59,3 +59,15 @@ test "a run that the hours cut short keeps its zone's place, but not twice in a 
   zone.open(700, will_be_cut_short: each(true, false))
   expect next_run([dry_zone(7, 650), zone], 20, now)?.zone == 0
 }
+
+test "a held zone is neither watered nor tested, and keeps nobody waiting" {
+  held = Zone {
+    ..dry_zone(14, 0),
+    held_until: now + 1,
+    health: each(:sound, :suspect, :blocked(1)),
+  }
+
+  zones = [held, dry_zone(7, 500), dry_zone(7, now + 5)]
+  expect next_test(zones, now) is none and next_run(zones, 20, now)?.zone == 1
+  expect (next_test([held], now + 1) else next_run([held], 20, now + 1)?.zone) == 0
+}

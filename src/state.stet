@@ -10,8 +10,8 @@ import ./plan { Plan }
 import ./plumbing { Pipe }
 import ./refusal { Refusal }
 
-// Other changes wait for a skip, so it has to be quick.
-const max_skip_days = 30
+// Other changes wait for a skip, so it has to be quick. A hold has the same limit.
+const max_days_ahead = 30
 
 // `planted` is none only until main has first started.
 pub type State {
@@ -131,14 +131,20 @@ pub fn State.reset(edit self, valve: Str, answered: AlertNumber) {
 
 pub fn State.give_order(edit self, order: Order, number: OrderNumber) {
   if not @latest_order.admits(order, number) { return }
+  if order is :hold(_, until) { @check_not_too_far(until) }
   @garden_to_edit().carry_out(order)
   @latest_order = LatestOrder { number, order }
 }
 
 // A time that has already come changes nothing, so a datagram that arrives twice does no harm.
 pub fn State.skip(edit self, to: Minute) {
-  ahead = to - @garden().controller.now
-  if ahead > max_skip_days * calendar.minutes_per_day { fail Refusal.too_far_ahead(max_skip_days) }
+  @check_not_too_far(to)
+  @pass_minutes(to - @garden().controller.now)
+}
 
-  @pass_minutes(ahead)
+fn State.check_not_too_far(self, time: Minute) {
+  ahead = time - @garden().controller.now
+  if ahead > max_days_ahead * calendar.minutes_per_day {
+    fail Refusal.too_far_ahead(max_days_ahead)
+  }
 }

@@ -25,6 +25,7 @@ pub data Zone {
   health: Health = :sound,
   kept_place: Minute? = none,
   ordered_level: Level? = none,
+  held_until: Minute = 0,
 }
 
 pub fn Zone.new(plan: ZonePlan) -> Zone { Zone { plan, ground: Ground.new(plan) } }
@@ -36,6 +37,8 @@ pub spec fn Zone.shut_off_by(self) -> AlertNumber? {
 
 pub fn Zone.is_open(self, now: Minute) -> Bool { now < @run_ends }
 
+pub fn Zone.is_held(self, now: Minute) -> Bool { now < @held_until }
+
 // A soak also lasts until any rain has soaked in, since a run needs all the room in the puddle.
 pub fn Zone.soak_minutes_left(self, now: Minute) -> Int {
   max(@run_ends + @plan.soak_minutes() - now, @ground.puddle.ceil_div(@plan.soil.intake))
@@ -44,12 +47,12 @@ pub fn Zone.soak_minutes_left(self, now: Minute) -> Int {
 pub fn Zone.has_soaked(self, now: Minute) -> Bool { @soak_minutes_left(now) == 0 }
 
 pub fn Zone.is_due_for_water(self, now: Minute) -> Bool {
-  @health is :sound and @is_thirsty and @has_soaked(now)
+  @health is :sound and @is_thirsty and @has_soaked(now) and not @is_held(now)
 }
 
 // A blockage can clear by itself, as when the supply comes back, and trying it wastes nothing.
 pub fn Zone.is_due_for_test(self, now: Minute) -> Bool {
-  @has_soaked(now) and match @health {
+  @has_soaked(now) and not @is_held(now) and match @health {
     :suspect => true
     :blocked(_) => now - @run_ends >= blocked_retest_minutes
     :sound | :burst(_) => false
