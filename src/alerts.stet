@@ -15,6 +15,7 @@ pub type Event =
   | dry(zone: Text)
   | leak(Reading)
   | reset(valve: Text)
+  | watered(zone: Text, paid: Int, ordered: Int)
 
 pub data Alert { minute: Minute, event: Event }
 
@@ -83,8 +84,10 @@ pub spec fn Alerts.news(self, before: Alerts) -> Event? {
   if @latest > before.latest { @event_at(@latest) } else { none }
 }
 
-pub spec fn Alerts.has_only_dry_since(self, before: Alerts) -> Bool {
-  every number in before.latest + 1..=@latest { @event_at(number) is none | some(:dry(_)) }
+pub spec fn Alerts.has_only_soil_news_since(self, before: Alerts) -> Bool {
+  every number in before.latest + 1..=@latest {
+    @event_at(number) is none | some(:dry(_) | :watered(_, _, _))
+  }
 }
 
 // No alert has been rewritten, or dropped while it's among the latest 10,000.

@@ -7,12 +7,12 @@ import server/store
 import ./alerts { AlertNumber, Alerts, Event }
 import ./calendar { Minute }
 import ./meter { Fault, Reading }
-import ./orders { Level }
+import ./orders { Level, MinutesOwed }
 import ./plan { Flow, Hours, Plan }
 import ./refusal { Refusal }
 import ./schedule { has_waited_longest, is_waiting }
 import ./weather { Weather }
-import ./zone { Zone, demand }
+import ./zone { TopUp, Zone, demand }
 
 // A shut valve keeps the number of the alert that reported it.
 pub type MainValve = open | shut(AlertNumber)
@@ -322,19 +322,23 @@ fn Controller.end_minute(
   }
 
   claim every zone in @zones { zone.has_right_thirst() }
-  claim alerts.follows(old alerts) and alerts.has_only_dry_since(old alerts)
+  claim alerts.follows(old alerts) and alerts.has_only_soil_news_since(old alerts)
 
   began = @now
   @now += 1
   @stage = :watering
   for edit zone in @zones {
-    invariant alerts.follows(old alerts) and alerts.has_only_dry_since(old alerts)
+    invariant alerts.follows(old alerts) and alerts.has_only_soil_news_since(old alerts)
 
     // If the meter disagrees, nobody knows where the water went, so no zone is credited with it.
     was_watered = zone.is_open(began) and fault is none
     was_wilting = zone.is_wilting
     zone.pass_minute(if was_watered { zone.plan.sprinkle() } else { 0 }, weather)
     if zone.is_wilting and not was_wilting { _ = alerts.raise(@now, :dry(zone.plan.name)) }
+    if zone.settle_top_up(was_watered) is some(paid) {
+      _ = alerts.raise(@now, :watered(zone.plan.name, paid, zone.top_up.ordered))
+    }
+
     if not may_water { zone.close(@now) }
   }
 }
@@ -380,6 +384,13 @@ pub fn Controller.reset_main(edit self, answered: AlertNumber, edit alerts: Aler
 }
 
 // ## Orders
+
+// Owes a zone these minutes, in place of any that it was owed.
+pub fn Controller.water(edit self, at: Size, minutes: MinutesOwed) {
+  edit zone = @zones[at]
+  if minutes > 0 and zone.health is :burst(alert) | :blocked(alert) { fail Refusal.shut_off(alert) }
+  zone.top_up = TopUp { ordered: minutes, owed: minutes }
+}
 
 // Keeps a zone closed until this time, in place of any earlier hold.
 pub fn Controller.hold(edit self, at: Size, until: Minute) {

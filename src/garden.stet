@@ -21,6 +21,7 @@ pub fn Garden.zone_called(self, name: Str) -> Size {
 
 pub fn Garden.carry_out(edit self, order: Order) {
   match order {
+    :water(zone, minutes) => @controller.water(@zone_called(zone), minutes)
     :hold("main", until) => for at in 0..@controller.zones.size { @controller.hold(at, until) }
     :hold(zone, until) => @controller.hold(@zone_called(zone), until)
     :keep(zone, level) => @controller.keep(@zone_called(zone), level)

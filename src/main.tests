@@ -301,6 +301,7 @@ const every_command: List<Text> = [
   "watch 4",
   "reset roses 2",
   "reset main 4",
+  "water lawn 5 1",
   "hold main 3 00:00 1",
   "keep lawn 90 1",
   "pipe roses sound",
@@ -485,6 +486,7 @@ test "a test that a hold interrupts is redone, and the others are watered meanwh
       3 day 2 02:02 burst roses: 15.0 L/min alone, not 6, off until reset
 
       """
+    expect ask("water roses 5 2") == "t error it was shut off by alert 3\n"
   })
 }
 
@@ -544,6 +546,93 @@ test "hold main holds every zone, which can still be reported dry, and a leak sh
   })
 }
 
+test "water is paid in runs, through a power loss, and isn't ordered again by a repeat" {
+  with_server(() => {
+    expect ask("water hedge 30 1") == "t ok\n"
+    expect zone_at("1 00:57", "hedge").ends_with("watering for 22 min")
+    _ = ask("skip 1 01:00")
+    expect ask("orders") == "t ok\nlatest order 1\nhedge: owed 27 min\n"
+    power_loss()
+    start([])
+    expect ask("orders") == "t ok\nlatest order 1\nhedge: owed 27 min\n"
+
+    expect zone_at("1 02:16", "hedge").ends_with("watering for 8 min")
+    expect zone_at("1 06:00", "hedge") == "hedge: 52% moist, idle"
+    expect ask("alerts 0") == "t ok\n1 day 1 02:24 watered hedge: 30 of 30 min\n"
+
+    expect ask("water hedge 30 1") == "t ok\n" and ask("orders") == "t ok\nlatest order 1\n"
+    expect ask("water hedge 20 1") == "t error the latest order is 1\n"
+    expect ask("water hedge 20 3") == "t error the latest order is 1\n"
+    expect ask("water hedge 601 2") == "t error that isn't a command\n"
+    expect ask("water main 5 2") == "t error there's no such zone\n"
+    expect ask("water hedge 20 2") == "t ok\n"
+    expect zone_at("1 06:00", "hedge") == "hedge: 52% moist, waiting"
+  })
+}
+
+test "a water order ends when the soil is full" {
+  with_server(() => {
+    expect ask("water beans 60 1") == "t ok\n"
+    _ = ask("skip 1 06:00")
+    expect ask("alerts 0") == "t ok\n1 day 1 00:29 watered beans: 11 of 60 min\n"
+
+    expect ask("water beans 600 2") == "t ok\n"
+    _ = ask("skip 1 06:01")
+    expect ask("alerts 1") == "t ok\n2 day 1 06:01 watered beans: 0 of 600 min\n"
+  })
+}
+
+test "replacing or cancelling a water order raises no alert, and doesn't shorten a run" {
+  (minutes, alerts) = each((0, ""), (2, "1 day 1 01:02 watered hedge: 2 of 2 min\n"))
+  with_server(() => {
+    _ = ask("water hedge 30 1")
+    _ = ask("skip 1 01:00")
+    expect ask("water hedge {minutes} 2") == "t ok\n"
+    expect zone_at("1 01:18", "hedge").ends_with("watering for 1 min")
+    expect zone_at("1 02:16", "hedge").ends_with("idle")
+    expect ask("alerts 0") == "t ok\n{alerts}" and ask("orders") == "t ok\nlatest order 2\n"
+  })
+}
+
+test "a water order waits through a fault and a hold, and neither a mismatch nor a test pays it" {
+  with_server(() => {
+    burst_roses()
+    expect ask("water roses 5 1") == "t ok\n"
+    _ = ask("skip 1 23:00")
+    expect ask("water roses 5 1") == "t ok\n"
+    expect ask("water roses 9 2") == "t error it was shut off by alert 2\n"
+    expect ask("water roses 9 3") == "t error the latest order is 1\n"
+
+    for command in [
+      "pipe roses sound",
+      "reset roses 2",
+      "keep roses 90 2",
+      "hold roses 2 02:00 3",
+    ] {
+      expect ask(command) == "t ok\n"
+    }
+
+    expect ask("orders").ends_with("\nroses: owed 5 min, held until day 2 02:00, keep 90%\n")
+    _ = ask("skip 2 02:01")
+    expect ask("alerts 4") == "t ok\n5 day 2 02:01 passed roses: back in service\n"
+    expect ask("orders").ends_with("\nroses: owed 5 min, keep 90%\n")
+    _ = ask("skip 2 03:00")
+    expect ask("alerts 5") == "t ok\n6 day 2 02:30 watered roses: 5 of 5 min\n"
+  })
+}
+
+test "a zone that's shut off refuses water, but what it's owed can be cancelled" {
+  with_server(() => {
+    _ = ask("skip 1 12:00")
+    _ = ask("pipe lawn {each("burst", "blocked")}")
+    _ = ask("water lawn 5 1")
+    _ = ask("skip 1 23:00")
+    expect ask("water lawn 1 2") == "t error it was shut off by alert 2\n"
+    expect ask("orders") == "t ok\nlatest order 1\nlawn: owed 5 min\n"
+    expect ask("water lawn 0 2") == "t ok\n" and ask("orders") == "t ok\nlatest order 2\n"
+  })
+}
+
 test "an order needs the next number, and only the latest can be repeated" {
   with_server(() => {
     expect ask("keep lawn 20 {each(0, 2, Int.max_value())}") == "t error the latest order is 0\n"
@@ -562,6 +651,9 @@ test "an order needs the next number, and only the latest can be repeated" {
 }
 
 const malformed_orders: List<Text> = [
+  "water lawn 601 1",
+  "water lawn -1 1",
+  "water lawn 5",
   "hold lawn 0 08:00 1",
   "hold lawn 2 24:00 1",
   "hold lawn 2 08:00",

@@ -3,10 +3,14 @@ import ./calendar { Minute }
 import ./refusal { Refusal }
 
 pub type OrderNumber = Int where it >= 0
+pub type MinutesOwed = Int where 0 <= it <= 600
 pub type Level = Int where 20 <= it <= 95  // percent moist
 
 // A hold on "main" is one on every zone, and a level of none is the plants' own.
-pub type Order = hold(valve: Text, until: Minute) | keep(zone: Text, level: Level?)
+pub type Order =
+  | water(zone: Text, minutes: MinutesOwed)
+  | hold(valve: Text, until: Minute)
+  | keep(zone: Text, level: Level?)
 
 // The latest order that was accepted, and its number.
 pub data LatestOrder { number: OrderNumber = 0, order: Order? = none }

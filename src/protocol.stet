@@ -3,7 +3,7 @@
 import sha256
 import ./alerts { AlertNumber }
 import ./calendar { Minute }
-import ./orders { Level, Order, OrderNumber }
+import ./orders { Level, MinutesOwed, Order, OrderNumber }
 import ./plumbing { Pipe }
 import ./refusal { Refusal }
 
@@ -56,6 +56,8 @@ fn parse_command(words: [Str]) -> Command? {
     ["alerts", seen] => :alerts(try parse_alert_number(seen))
     ["watch", seen] => :watch(try parse_alert_number(seen))
     ["reset", valve, answered] => :reset(valve, try parse_alert_number(answered))
+    ["water", zone, minutes, number] =>
+      numbered(:water(zone, try MinutesOwed.of(try minutes.parse_digits(10))), number)
     ["hold", valve, day, time, number] =>
       numbered(:hold(valve, try calendar.parse_minute(day, time)), number)
     ["keep", zone, "auto", number] => numbered(:keep(zone, none), number)

@@ -7,6 +7,7 @@ pub type Refusal =
   | no_such_zone
   | no_such_alert(latest: AlertNumber)
   | wrong_alert(current: AlertNumber)
+  | shut_off(by: AlertNumber)
   | wrong_order(latest: OrderNumber)
   | too_far_ahead(max_days: Int)
   | too_many_watchers
@@ -17,7 +18,7 @@ pub fn Refusal.reason(self) -> Text {
     :not_a_command => "that isn't a command"
     :no_such_zone => "there's no such zone"
     :no_such_alert(latest) => "the latest alert is {latest}"
-    :wrong_alert(current) => "it was shut off by alert {current}"
+    :wrong_alert(alert) | :shut_off(alert) => "it was shut off by alert {alert}"
     :wrong_order(latest) => "the latest order is {latest}"
     :too_far_ahead(max_days) => "that's more than {max_days} days ahead"
     :too_many_watchers => "too many sitters are watching"

@@ -60,13 +60,14 @@ fn watering_activity(zone: Zone, hours: Hours, now: Minute) -> Text {
   }
 
   if not zone.has_soaked(now) { return "soaking for {zone.soak_minutes_left(now)} min" }
-  if zone.is_thirsty { "waiting" } else { "idle" }
+  if zone.wants_water() { "waiting" } else { "idle" }
 }
 
 pub fn order_lines(latest: OrderNumber, garden: Garden) -> List<Text> {
   var lines: List<Text> = ["latest order {latest}"]
   for zone in garden.controller.zones {
     var parts = List<Text>()
+    if zone.top_up.owed > 0 { parts.push("owed {zone.top_up.owed} min") }
     if zone.is_held(garden.controller.now) {
       parts.push("held until {format_minute(zone.held_until)}")
     }
@@ -99,5 +100,6 @@ fn describe(event: Event) -> Text {
     :dry(zone) => "dry {zone}: under {wilting_percent}% moist, and wilting"
     :leak(reading) => "leak main: {meter.format(reading)} with every zone closed, shut until reset"
     :reset(valve) => "reset {valve}"
+    :watered(zone, paid, ordered) => "watered {zone}: {paid} of {ordered} min"
   }
 }

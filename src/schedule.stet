@@ -12,7 +12,7 @@ pub spec fn is_waiting(zone: Zone, now: Int) -> Bool {
     and zone.ground.puddle == 0
     and now >= zone.held_until
     and match zone.health {
-      :sound => zone.is_thirsty
+      :sound => zone.is_thirsty or zone.top_up.owed > 0
       :suspect => true
       :blocked(_) => now - zone.run_ends >= 12 * 60
       :burst(_) => false

@@ -1,5 +1,6 @@
 import ./ground { Ground }
 import ./plan { ZonePlan }
+import ./zone { TopUp }
 
 const now = 1000
 
@@ -70,4 +71,11 @@ test "a held zone is neither watered nor tested, and keeps nobody waiting" {
   zones = [held, dry_zone(7, 500), dry_zone(7, now + 5)]
   expect next_test(zones, now) is none and next_run(zones, 20, now)?.zone == 1
   expect (next_test([held], now + 1) else next_run([held], 20, now + 1)?.zone) == 0
+}
+
+test "a zone that's owed water takes its turn, and runs for longer than that only if it's thirsty" {
+  owed = Zone { ..dry_zone(7, 500), is_thirsty: false, top_up: TopUp { ordered: 9, owed: 5 } }
+  expect next_run([dry_zone(7, 499), owed], 20, now)?.zone == 0
+  expect next_run([dry_zone(7, 501), owed], 20, now) == Run { zone: 1, minutes: 5 }
+  expect next_run([Zone { ..owed, is_thirsty: true }], 20, now)?.minutes == 20
 }

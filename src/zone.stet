@@ -2,7 +2,7 @@
 import ./alerts { AlertNumber }
 import ./calendar { Minute }
 import ./ground { Ground }
-import ./orders { Level }
+import ./orders { Level, MinutesOwed }
 import ./plan { Depth, ZonePlan }
 import ./weather { Weather }
 
@@ -11,6 +11,9 @@ const blocked_retest_minutes = 12 * 60
 
 // Only a sound zone is watered. A faulty one keeps the number of the alert that reported it.
 pub type Health = sound | suspect | burst(AlertNumber) | blocked(AlertNumber)
+
+// A `water` order, which is in force while any of it is owed.
+pub data TopUp { ordered: MinutesOwed = 0, owed: MinutesOwed = 0 }
 
 // The valve is open until `run_ends`, and the soak is counted from then. A zone is thirsty from
 // when it falls under its level until its soil is full, which usually takes several runs. It's
@@ -26,6 +29,7 @@ pub data Zone {
   kept_place: Minute? = none,
   ordered_level: Level? = none,
   held_until: Minute = 0,
+  top_up: TopUp = TopUp {},
 }
 
 pub fn Zone.new(plan: ZonePlan) -> Zone { Zone { plan, ground: Ground.new(plan) } }
@@ -46,8 +50,10 @@ pub fn Zone.soak_minutes_left(self, now: Minute) -> Int {
 
 pub fn Zone.has_soaked(self, now: Minute) -> Bool { @soak_minutes_left(now) == 0 }
 
+pub fn Zone.wants_water(self) -> Bool { @is_thirsty or @top_up.owed > 0 }
+
 pub fn Zone.is_due_for_water(self, now: Minute) -> Bool {
-  @health is :sound and @is_thirsty and @has_soaked(now) and not @is_held(now)
+  @health is :sound and @wants_water() and @has_soaked(now) and not @is_held(now)
 }
 
 // A blockage can clear by itself, as when the supply comes back, and trying it wastes nothing.
@@ -73,7 +79,8 @@ pub fn Zone.open(edit self, until: Minute, will_be_cut_short: Bool) {
 pub fn Zone.close(edit self, now: Minute) { @run_ends = min(@run_ends, now) }
 
 pub fn Zone.next_run_minutes(self) -> Int {
-  min(@plan.run_minutes(), @ground.minutes_to_fill(@plan))
+  longest = min(@plan.run_minutes(), @ground.minutes_to_fill(@plan))
+  if @is_thirsty { longest } else { min(longest, @top_up.owed) }
 }
 
 // A zone that's under the sitter's level, or else its plants', is thirsty, unless its soil has no
@@ -96,6 +103,20 @@ pub fn Zone.pass_minute(edit self, sprinkled: Depth, weather: Weather) {
   if moisture >= @plan.plants.refill_below { @is_wilting = false }
   if moisture < (@ordered_level else @plan.plants.refill_below) { @is_thirsty = true }
   if @ground.minutes_to_fill(@plan) == 0 { @is_thirsty = false }
+}
+
+// Counts the minute that has just passed toward what's owed. If that ends the order, returns how
+// many of its minutes were paid.
+pub fn Zone.settle_top_up(edit self, was_watered: Bool) -> Int? {
+  if @top_up.owed == 0 { return none }
+
+  // A zone that isn't sound is open only for a test.
+  if was_watered and @health is :sound { @top_up.owed -= 1 }
+  if @top_up.owed > 0 and @ground.minutes_to_fill(@plan) > 0 { return none }
+
+  paid = @top_up.ordered - @top_up.owed
+  @top_up.owed = 0
+  paid
 }
 
 // The litres a minute that the open zones ask for.
