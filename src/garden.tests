@@ -1,5 +1,6 @@
 // Runs generated gardens under a referee, who keeps its own record of the valves.
 import ./calendar { TimeOfDay, minutes_per_day }
+import ./orders { Level, MinutesOwed }
 import ./plan { Hours, Plants, Slope, Soil, ZonePlan }
 import ./plumbing { Pipe }
 import ./samples { sample_plan }
@@ -34,12 +35,17 @@ fn Layout.plan(self) -> Plan {
 
 // `last_open` is the latest minute that the valve was open in, and `pipe_then` is the pipe as it
 // was in that minute. `minutes_waited` counts only those in which a valve could have been open.
+// The last four fields are what the sitter has ordered, and how much of it is paid.
 data Record {
   last_open: Int? = none,
   pipe_then: Pipe = :sound,
   run_so_far: Int = 0,
   minutes_waited: Int = 0,
   is_reported_burst: Bool = false,
+  held_until: Int = 0,
+  level: Level? = none,
+  ordered: Int = 0,
+  paid: Int = 0,
 }
 
 type Referee {
@@ -65,9 +71,11 @@ fn Referee.pass_minute(edit self) {
   plumbing = @garden.plumbing
   is_leaking = plumbing.is_main_leaking or plumbing.pipes.has(:stuck)
   seen = @alerts.latest
+  @count_payments(flow)
   @garden.pass_minute(edit @alerts)
+  @check_water_orders(seen)
 
-  for (_, alert) in @alerts.after(seen, 10) {
+  for (_, alert) in @alerts.after(seen, 100) {
     if alert.event is :leak(_) {
       expect is_leaking
       @is_leak_reported = true
@@ -109,6 +117,7 @@ fn Referee.check_valves(edit self) -> Int {
     if not zone.is_open(now) { continue }
     edit record = @records[at]
     expect is_permitted and not record.is_reported_burst and not @is_leak_reported
+    expect now >= record.held_until
     if record.last_open is some(last) and last < now - 1 {
       expect now - last - 1 >= zone.plan.soak_minutes()
       record.run_so_far = 0
@@ -125,6 +134,35 @@ fn Referee.check_valves(edit self) -> Int {
   flow
 }
 
+fn Referee.count_payments(edit self, flow: Int) {
+  controller = @garden.controller
+  for at, edit record in @records {
+    zone = controller.zones[at]
+    is_running = zone.is_open(controller.now) and zone.health is :sound
+    if record.ordered > 0 and is_running and (@garden.reading() - 1000 * flow).abs() <= 500 {
+      record.paid += 1
+    }
+  }
+}
+
+// Expects an alert for each order that the minute has ended, and for no other.
+fn Referee.check_water_orders(edit self, seen: Int) {
+  var endings = List<alerts.Event>()
+  for at, edit record in @records {
+    zone = @garden.controller.zones[at]
+    if record.ordered > 0
+        and (record.paid == record.ordered or zone.ground.minutes_to_fill(zone.plan) == 0) {
+      endings.push(:watered(zone.plan.name, record.paid, record.ordered))
+      record = Record { ..record, ordered: 0, paid: 0 }
+    }
+
+    expect zone.top_up.owed == record.ordered - record.paid
+  }
+
+  events = @alerts.after(seen, 100).map(((_, alert)) => alert.event)
+  expect events.filter(event => event is :watered(_, _, _)) == endings
+}
+
 // No zone waits for ever. Each of the others may hold it up with a run, a test and the fault that
 // comes between them, and none of those lasts over 30 minutes, or past the end of the hours.
 fn Referee.check_waits(edit self) {
@@ -135,16 +173,18 @@ fn Referee.check_waits(edit self) {
   longest_wait = 3 * @records.size * min(30, @permitted_minutes())
   controller = @garden.controller
   for at, edit record in @records {
-    is_waiting = wants_the_tap(controller.zones[at], controller.now - (record.last_open else 0))
+    is_waiting = wants_the_tap(controller.zones[at], record, controller.now)
     record.minutes_waited = if is_waiting { record.minutes_waited + 1 } else { 0 }
     expect record.minutes_waited <= longest_wait
   }
 }
 
 // This looks at the soil, and not at whether the controller calls the zone thirsty.
-fn wants_the_tap(zone: Zone, minutes_since_open: Int) -> Bool {
-  minutes_since_open > zone.plan.soak_minutes() and match zone.health {
-    :sound => zone.ground.moisture(zone.plan) < zone.plan.plants.refill_below
+fn wants_the_tap(zone: Zone, record: Record, now: Int) -> Bool {
+  minutes_since_open = now - (record.last_open else 0)
+  level = record.level else zone.plan.plants.refill_below
+  now >= record.held_until and minutes_since_open > zone.plan.soak_minutes() and match zone.health {
+    :sound => (zone.ground.moisture(zone.plan) < level or record.paid < record.ordered)
       and zone.ground.minutes_to_fill(zone.plan) > 0
     :suspect => true
     :blocked(_) => minutes_since_open > 12 * 60
@@ -180,6 +220,39 @@ fn Referee.break_pipes(edit self, faults: [meter.Fault?]) {
   @restart_waits()
 }
 
+// ## Orders
+
+fn Referee.water(edit self, at: ZoneAt, minutes: MinutesOwed) {
+  is_shut_off = @garden.controller.zones[at].health is :burst(_) | :blocked(_)
+  if is_shut_off and minutes > 0 {
+    expect @garden.carry_out(:water("z{at}", minutes)) fails :shut_off(_)
+  } else {
+    @garden.carry_out(:water("z{at}", minutes))
+    @records[at] = Record { ..@records[at], ordered: minutes, paid: 0 }
+  }
+}
+
+// Holds one zone, or all of them, for this many minutes.
+fn Referee.hold(edit self, only: ZoneAt?, minutes: u8) {
+  now = @garden.controller.now
+  for at, edit record in @records {
+    if only is not none and only != at { continue }
+    record.held_until = now + minutes
+
+    // Its soak starts now, even if it has only just opened.
+    if minutes > 0 and @garden.controller.zones[at].is_open(now) { record.last_open = now - 1 }
+  }
+
+  @garden.carry_out(:hold(only.map(at => "z{at}") else "main", now + minutes))
+}
+
+fn Referee.keep(edit self, at: ZoneAt, level: Level?) {
+  @garden.carry_out(:keep("z{at}", level))
+  @records[at].level = level
+}
+
+// ## The tests
+
 // Most of a day is quiet, so this goes straight to where a fault would matter.
 fn Referee.wait_for_open_valve(edit self) {
   for _ in 0..minutes_per_day {
@@ -196,19 +269,42 @@ type Step =
   | set_main_leaking(Bool)
   | reset_everything
 
+type OrderStep =
+  | water(ZoneAt, MinutesOwed)
+  | hold(only: ZoneAt?, minutes: u8)
+  | keep(ZoneAt, Level?)
+
+fn Referee.take_step(edit self, step: Step) {
+  match step {
+    :wait(minutes) => @pass_minutes(minutes)
+    :wait_for_open_valve => @wait_for_open_valve()
+    :set_pipe(at, pipe) => @garden.plumbing.pipes[at] = pipe
+    :set_main_leaking(is_leaking) => @garden.plumbing.is_main_leaking = is_leaking
+    :reset_everything => @reset_everything()
+  }
+
+  if step is not (:wait(_) | :wait_for_open_valve) { @restart_waits() }
+}
+
 test "the rules hold whatever breaks, and whenever it's reset" (layout: Layout, steps: List<Step>) {
   var referee = Referee.new(layout.plan(), layout.seed)
   referee.pass_minutes(minutes_per_day / 2)
-  for step in steps {
-    match step {
-      :wait(minutes) => referee.pass_minutes(minutes)
-      :wait_for_open_valve => referee.wait_for_open_valve()
-      :set_pipe(at, pipe) => referee.garden.plumbing.pipes[at] = pipe
-      :set_main_leaking(is_leaking) => referee.garden.plumbing.is_main_leaking = is_leaking
-      :reset_everything => referee.reset_everything()
-    }
+  for step in steps { referee.take_step(step) }
 
-    if step is not (:wait(_) | :wait_for_open_valve) { referee.restart_waits() }
+  referee.pass_minutes(minutes_per_day)
+}
+
+// Each order comes just as a valve has opened, or a little later, when it's likeliest to do harm.
+test "the rules hold whatever is ordered" (layout: Layout, rounds: List<(Step, OrderStep)>) {
+  var referee = Referee.new(layout.plan(), layout.seed)
+  for (step, order) in rounds {
+    referee.wait_for_open_valve()
+    referee.take_step(step)
+    match order {
+      :water(at, minutes) => referee.water(at, minutes)
+      :hold(only, minutes) => referee.hold(only, minutes)
+      :keep(at, level) => referee.keep(at, level)
+    }
   }
 
   referee.pass_minutes(minutes_per_day)

@@ -675,6 +675,36 @@ test "an order that's malformed or out of range isn't a command" {
   })
 }
 
+test "of the sitters who send orders with one number at once, just one is obeyed" {
+  with_server(() => {
+    orders = ["water lawn 5 1", "hold bank 2 00:00 1", "water lawn 5 1", "keep roses 90 1"]
+    lines = ["lawn: owed 5", "bank: held", "lawn: owed 5", "roses: keep"]
+    replies = simulate(only: [], () => tasks.map_index(4, at => ask(orders[at], "sitter-{at}")))
+
+    in_force = ask("orders")
+    expect in_force.starts_with("t ok\nlatest order 1\n") and in_force.lines().size == 3
+    for at, reply in replies {
+      expect reply
+        == if in_force.contains(lines[at]) { "t ok\n" } else { "t error the latest order is 1\n" }
+    }
+  })
+}
+
+test "whatever fails, an order is saved with its number, and is kept if either copy was confirmed" {
+  with_server(() => {
+    order = "hold lawn 2 08:00 1"
+    replies = simulate(() => tasks.map_index(2, at => ask(order, "sitter-{at}")))
+    wait(1m)
+    power_loss()
+    start([])
+
+    obeyed = "t ok\nlatest order 1\nlawn: held until day 2 08:00\n"
+    saved = ask("orders")
+    expect saved == obeyed or (saved == "t ok\nlatest order 0\n" and not replies.has("t ok\n"))
+    expect ask(order) == "t ok\n" and ask("orders") == obeyed
+  })
+}
+
 // ## A sitter who knows only what the alerts say
 
 type SampleZone = lawn | roses | beans
