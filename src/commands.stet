@@ -19,6 +19,13 @@ pub fn run(command: Command, sender: net.Peer) -> List<Text> fails Refusal {
 
   claim if succeeds and command is :reset(_, _) { State.reset returned _ }
 
+  // The same goes for an order.
+  claim before State.give_order(_, order, number) {
+    command is :order(given, numbered) and given == order and numbered == number
+  }
+
+  claim if succeeds and command is :order(_, _) { State.give_order returned _ }
+
   // Alerts are sent only to the address that asked for them.
   claim before Watchers.watch(sitter, _, _) { command is :watch(_) and sitter == sender }
 

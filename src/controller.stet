@@ -86,6 +86,11 @@ pub type Controller {
   claim every pub method except [tick, hold] { @stage == old @stage }
   claim every pub method except [tick, reset_zone] { has_same_health(old @zones, @zones) }
 
+  // Only an order changes a hold or a level, or adds to what's owed.
+  claim every method except [water, hold, keep] {
+    every at, zone in old @zones { @zones[at].keeps_orders_of(zone) }
+  }
+
 // The hours last from 1 minute to a whole day.
 spec fn is_permitted(hours: Hours, now: Int) -> Bool {
   (now - hours.from).floor_mod(24 * 60) <= (hours.until - hours.from - 1).floor_mod(24 * 60)
@@ -157,6 +162,21 @@ spec fn keeps_soak(before: Zone, after: Zone, now: Int) -> Bool {
     } else {
       after.run_ends == before.run_ends or after.run_ends >= now
     }
+}
+
+// A minute of a run that the meter agreed with pays one that's owed, and a test pays nothing. The
+// rest is dropped just when the soil has no room for another minute's water.
+spec fn pays_rightly(before: Zone, after: Zone, now: Minute, did_meter_agree: Bool) -> Bool {
+  paid = if before.is_open(now) and before.health is :sound and did_meter_agree { 1 } else { 0 }
+  has_room = after.ground.minutes_to_fill(after.plan) > 0
+  after.top_up.owed == if has_room { max(before.top_up.owed - paid, 0) } else { 0 }
+}
+
+// Unless a zone is thirsty, no run begins that's longer than what it's owed.
+spec fn runs_as_owed(before: Zone, after: Zone, now: Int) -> Bool {
+  if after.run_ends > before.run_ends and after.health is :sound and not after.is_thirsty {
+    after.run_ends - now <= after.top_up.owed
+  }
 }
 
 // Whether the rest of the zone's run would overflow its puddle, even with no more rain.
@@ -254,6 +274,11 @@ pub fn Controller.tick(edit self, reading: Reading, weather: Weather, edit alert
     if zone.run_ends > (old @zones)[at].run_ends { not would_run_off(zone, @now) }
   }
 
+  claim every at, zone in old @zones {
+    pays_rightly(zone, @zones[at], old @now, meter_agrees(reading, old @zones, old @now))
+  }
+
+  claim every at, zone in old @zones { runs_as_owed(zone, @zones[at], @now) }
   claim takes_turns(old @zones, @zones, @now)
   claim every at, zone in old @zones { moves_back(zone, @zones[at], @hours, @now) }
   claim every zone in @zones { zone.has_right_thirst() }
@@ -319,6 +344,7 @@ fn Controller.end_minute(
     @zones[at].health == zone.health
       and @zones[at].kept_place == zone.kept_place
       and @zones[at].run_ends == if may_water { zone.run_ends } else { min(zone.run_ends, @now) }
+      and pays_rightly(zone, @zones[at], old @now, fault is none)
   }
 
   claim every zone in @zones { zone.has_right_thirst() }
@@ -387,6 +413,16 @@ pub fn Controller.reset_main(edit self, answered: AlertNumber, edit alerts: Aler
 
 // Owes a zone these minutes, in place of any that it was owed.
 pub fn Controller.water(edit self, at: Size, minutes: MinutesOwed) {
+  claim fails == (minutes > 0 and (old @zones)[at].shut_off_by() is not none)
+  claim every other, zone in old @zones {
+    @zones[other]
+      == if other == at and succeeds {
+        Zone { ..zone, top_up: TopUp { ordered: minutes, owed: minutes } }
+      } else {
+        zone
+      }
+  }
+
   edit zone = @zones[at]
   if minutes > 0 and zone.health is :burst(alert) | :blocked(alert) { fail Refusal.shut_off(alert) }
   zone.top_up = TopUp { ordered: minutes, owed: minutes }
@@ -394,6 +430,11 @@ pub fn Controller.water(edit self, at: Size, minutes: MinutesOwed) {
 
 // Keeps a zone closed until this time, in place of any earlier hold.
 pub fn Controller.hold(edit self, at: Size, until: Minute) {
+  claim every other, zone in old @zones {
+    run_ends = if @now < until { min(zone.run_ends, @now) } else { zone.run_ends }
+    @zones[other] == if other == at { Zone { ..zone, held_until: until, run_ends } } else { zone }
+  }
+
   // The zone's own test is called off if it's under way, but one that's over keeps its verdict.
   claim @stage == if old @stage == :testing(at) and @now < until { :watering } else { old @stage }
 
@@ -459,12 +500,17 @@ fn Controller.blame(edit self, test: FailedTest, edit alerts: Alerts) {
 fn Controller.open_next(edit self) {
   proved require @stage is :watering and @main_valve is :open and is_permitted(@hours, @now)
   proved require every zone in @zones { zone.has_right_thirst() }
+  proved require every zone in @zones {
+    if zone.top_up.owed > 0 { zone.ground.minutes_to_fill(zone.plan) > 0 }
+  }
+
   claim @now == old @now and @stage is not :confirming(_)
   claim every at, zone in old @zones {
     @zones[at].run_ends >= zone.run_ends
       and @zones[at]
         == Zone { ..zone, run_ends: @zones[at].run_ends, kept_place: @zones[at].kept_place }
       and moves_back(zone, @zones[at], @hours, @now)
+      and runs_as_owed(zone, @zones[at], @now)
       and (@zones[at].run_ends == zone.run_ends or not would_run_off(@zones[at], @now))
   }
 

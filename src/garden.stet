@@ -19,10 +19,36 @@ pub fn Garden.zone_called(self, name: Str) -> Size {
   @controller.zones.find_where(zone => zone.plan.name == name) else fail Refusal.no_such_zone
 }
 
+// Whether the order is in force for the zones that it names, and the others are as they were.
+pub spec fn Garden.obeys(self, before: Garden, order: Order) -> Bool {
+  @controller.zones.size == before.controller.zones.size
+    and every at, zone in before.controller.zones {
+      @controller.zones[at]
+        == if before.is_named(at, order) { zone.under(order, before.controller.now) } else { zone }
+    }
+}
+
+spec fn Garden.is_named(self, at: Int, order: Order) -> Bool {
+  match order {
+    :hold("main", _) => true
+    :water(name, _) | :hold(name, _) | :keep(name, _) =>
+      @controller.zones.find_where(zone => zone.plan.name == name) is some(named) and named == at
+  }
+}
+
 pub fn Garden.carry_out(edit self, order: Order) {
+  claim if succeeds { @obeys(old self, order) }
+
   match order {
     :water(zone, minutes) => @controller.water(@zone_called(zone), minutes)
-    :hold("main", until) => for at in 0..@controller.zones.size { @controller.hold(at, until) }
+    :hold("main", until) => for at in 0..@controller.zones.size {
+      invariant every other, zone in old @controller.zones {
+        @controller.zones[other]
+          == if other < at { zone.under(order, @controller.now) } else { zone }
+      }
+
+      @controller.hold(at, until)
+    }
     :hold(zone, until) => @controller.hold(@zone_called(zone), until)
     :keep(zone, level) => @controller.keep(@zone_called(zone), level)
   }

@@ -30,6 +30,11 @@ pub fn keeps_main_shut(before: Controller, after: Controller, reset: Text?) -> B
     or (after.main_valve is :open and reset is some(name) and name == "main")
 }
 
+pub fn keeps_orders(before: Controller, after: Controller) -> Bool {
+  after.zones.size == before.zones.size
+    and every at, zone in before.zones { after.zones[at].keeps_orders_of(zone) }
+}
+
 // Whatever has been shut off keeps the number of an alert that names it.
 pub fn reports_shut_offs(before: Controller, after: Controller, seen: Int, alerts: Alerts) -> Bool {
   is_main_reported = after.main_valve == before.main_valve or match after.main_valve {

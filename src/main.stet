@@ -24,6 +24,12 @@ claim never uses Controller.reset_zone except [State.reset]
 claim never uses Controller.reset_main except [State.reset]
 claim never uses State.reset except [commands.run]
 
+// No order is carried out except by the sitter's command, and under its number.
+claim never uses Controller.water except [State.give_order]
+claim never uses Controller.hold except [State.give_order]
+claim never uses Controller.keep except [State.give_order]
+claim never uses State.give_order except [commands.run]
+
 // There's one controller, and it sees only the garden's own meter and weather.
 claim never uses Controller.new except [State.plant]
 claim never uses Controller.tick except [Garden.pass_minute]

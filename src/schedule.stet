@@ -65,6 +65,7 @@ pub fn next_run(zones: [Zone], tap_flow: Flow, now: Minute) -> Run? {
       and wants_water(zones[run.zone], now)
       and demand(zones, now) + zones[run.zone].plan.flow <= tap_flow
       and 0 <= run.minutes <= zones[run.zone].plan.run_minutes()
+      and (zones[run.zone].is_thirsty or run.minutes <= zones[run.zone].top_up.owed)
       and (run.minutes > 0 or zones[run.zone].ground.minutes_to_fill(zones[run.zone].plan) == 0)
   }
 

@@ -57,6 +57,13 @@ pub State is saved_state.Stored {
       lockouts.reports_shut_offs(was, now, before.alerts.latest, after.alerts),
     )
     proved require kept_told
+
+    kept_orders = tx.keeps_rule(
+      "orders change only with the next number",
+      after.latest_order.number - 1 == before.latest_order.number
+        or (after.latest_order == before.latest_order and lockouts.keeps_orders(was, now)),
+    )
+    proved require kept_orders
   }
 }
 
@@ -94,6 +101,7 @@ pub fn State.pass_minutes(edit self, count: Int) {
     invariant lockouts.carries_on(was, garden.controller)
     invariant lockouts.keeps_bursts_off(was, garden.controller, none)
     invariant lockouts.keeps_main_shut(was, garden.controller, none)
+    invariant lockouts.keeps_orders(was, garden.controller)
     invariant lockouts.reports_shut_offs(was, garden.controller, old @alerts.latest, @alerts)
 
     garden.pass_minute(edit @alerts)
@@ -130,6 +138,17 @@ pub fn State.reset(edit self, valve: Str, answered: AlertNumber) {
 }
 
 pub fn State.give_order(edit self, order: Order, number: OrderNumber) {
+  // Any number but the next changes nothing, and is refused unless the latest order is repeated.
+  claim if number != old @latest_order.number + 1 {
+    identical(self, old self) and succeeds == (@latest_order == LatestOrder { number, order })
+  }
+
+  claim if fails { identical(self, old self) }
+  claim if succeeds { @latest_order == LatestOrder { number, order } }
+  claim if succeeds and number == old @latest_order.number + 1 {
+    old @planted is some(before) and @planted is some(after) and after.obeys(before, order)
+  }
+
   if not @latest_order.admits(order, number) { return }
   if order is :hold(_, until) { @check_not_too_far(until) }
   @garden_to_edit().carry_out(order)

@@ -108,3 +108,26 @@ test "alerts can't be cleared or rewritten, but the oldest can make room" {
     for _ in 0..10_000 { _ = state.alerts.raise(0, :dry("lawn")) }
   }) == "allowed"
 }
+
+test "an order can't be carried out or undone without the next number" {
+  rule = "orders change only with the next number"
+  var held = new_state()
+  held.give_order(:hold("lawn", 500), 1)
+
+  order: Order = each(:water("lawn", 5), :hold("lawn", 0), :hold("main", 500), :keep("lawn", 90))
+  expect verdict(held, state => state.give_order(order, 2)) == "allowed"
+  expect verdict(held, state => state.garden_to_edit().carry_out(order)) == rule
+  expect verdict(held, state => state.planted = new_state().planted) == rule
+  for number in [0, 1, 3] {
+    expect verdict(held, state => state.latest_order = LatestOrder { number, order }) == rule
+  }
+}
+
+test "what's owed can't be put back without an order" {
+  var owed = new_state()
+  owed.give_order(:water("hedge", 30), 1)
+  owed.pass_minutes(60)
+  expect verdict(owed, state => state.pass_minutes(minutes_per_day)) == "allowed"
+  expect verdict(owed, state => state.garden_to_edit().carry_out(:water("hedge", 30)))
+    == "orders change only with the next number"
+}

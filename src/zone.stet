@@ -2,7 +2,7 @@
 import ./alerts { AlertNumber }
 import ./calendar { Minute }
 import ./ground { Ground }
-import ./orders { Level, MinutesOwed }
+import ./orders { Level, MinutesOwed, Order }
 import ./plan { Depth, ZonePlan }
 import ./weather { Weather }
 
@@ -42,6 +42,24 @@ pub spec fn Zone.shut_off_by(self) -> AlertNumber? {
 pub fn Zone.is_open(self, now: Minute) -> Bool { now < @run_ends }
 
 pub fn Zone.is_held(self, now: Minute) -> Bool { now < @held_until }
+
+// The zone as an order that names it should leave it.
+pub spec fn Zone.under(self, order: Order, now: Minute) -> Zone {
+  match order {
+    :water(_, minutes) => Zone { ..self, top_up: TopUp { ordered: minutes, owed: minutes } }
+    :hold(_, until) if until <= now => Zone { ..self, held_until: until }
+    :hold(_, until) => Zone { ..self, held_until: until, run_ends: min(@run_ends, now) }
+    :keep(_, level) => Zone { ..self, ordered_level: level }
+  }
+}
+
+// Whether the zone has the same orders as before, apart from what's been paid.
+pub fn Zone.keeps_orders_of(self, before: Zone) -> Bool {
+  @held_until == before.held_until
+    and @ordered_level == before.ordered_level
+    and @top_up.ordered == before.top_up.ordered
+    and @top_up.owed <= before.top_up.owed
+}
 
 // A soak also lasts until any rain has soaked in, since a run needs all the room in the puddle.
 pub fn Zone.soak_minutes_left(self, now: Minute) -> Int {
