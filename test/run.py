@@ -59,6 +59,26 @@ def check_largest_garden(sitter):
     assert shut_off_zones(ask(sitter, "status")) == [NAMES[7], NAMES[40]]
 
 
+def check_largest_orders(sitter):
+    """Gives every zone every order, and returns the orders as they stand 30 days later."""
+    sound = [name for name in NAMES if name not in (NAMES[7], NAMES[40])]
+    orders = ["hold main 61 00:00"]
+    orders += [f"keep {name} 95" for name in NAMES] + [f"water {name} 600" for name in sound]
+    for number, order in enumerate(orders, 1):
+        assert ask(sitter, f"{order} {number}") == ["ok"]
+    in_force = ask(sitter, "orders")
+    assert len(in_force) == 2 + 64
+    assert in_force[-1] == f"{NAMES[-1]}: owed 600 min, held until day 61 00:00, keep 95%"
+
+    assert ask(sitter, f"hold main 32 00:00 {len(orders) + 1}") == ["ok"]
+    began = time.monotonic()
+    assert ask(sitter, "skip 61 00:00") == ["ok", "day 61 00:00"]
+    print(f"30 days of 64 zones with orders took {time.monotonic() - began:.2f} s")
+    in_force = ask(sitter, "orders")
+    assert in_force[2:] == [f"{name}: keep 95%" for name in NAMES]
+    return in_force
+
+
 def check_flood(sitter):
     with connect() as stranger:
         for size in range(20_000):
@@ -86,7 +106,7 @@ def check_fastest_clock(sitter):
     for _ in range(100):
         status = ask(sitter, "status")
         assert shut_off_zones(status) == [NAMES[7], NAMES[40]]
-        if int(status[1].split()[1]) >= 33:
+        if int(status[1].split()[1]) >= 63:
             return
         time.sleep(0.2)
     raise AssertionError("the clock didn't run")
@@ -111,12 +131,14 @@ def main():
     try:
         sitter = connect()
         check_largest_garden(sitter)
+        orders = check_largest_orders(sitter)
         check_flood(sitter)
         check_most_watchers(sitter)
 
         server.kill()
         server.wait()
         server = start(speed=1440)
+        assert ask(sitter, "orders") == orders
         check_fastest_clock(sitter)
         server.terminate()
         assert server.wait(10) == 0
