@@ -506,6 +506,19 @@ test "a test keeps its verdict if its minute is over, or if the hold isn't on it
   })
 }
 
+test "a blocked zone's retest that a hold interrupts is redone the next night" {
+  with_server(() => {
+    _ = ask("pipe lawn blocked")
+    _ = ask("skip 4 12:00")
+    _ = ask("pipe lawn sound")
+    _ = ask("skip 4 22:12")
+    expect ask("status").contains("asking 14 of 24") and ask("hold lawn 4 22:13 1") == "t ok\n"
+    expect zone_at("5 12:00", "lawn").ends_with("blocked (alert 2)")
+    _ = ask("skip 6 00:00")
+    expect ask("alerts 3").contains("passed lawn")
+  })
+}
+
 test "a held zone can be reset, and is tested when its hold ends" {
   with_server(() => {
     burst_roses()
