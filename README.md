@@ -1,5 +1,5 @@
 # Garden watering controller
-A simulated sprinkler controller, which a plant sitter talks to over UDP. It follows each zone's moisture through made-up weather, and in the permitted hours the zones take turns at one tap, in short runs with a soak between them. When its one meter disagrees with the open zones, it tests them one at a time and reports the culprit.
+A simulated sprinkler controller, which a plant sitter talks to over UDP. It follows each zone's moisture through made-up weather, and in the permitted hours the zones take turns at one tap, in short runs with a soak between them. When its one meter disagrees with the open zones, it tests them one at a time and reports the culprit. The sitter can also give orders, to top a zone up, hold it closed or keep it wetter.
 
 ## Try it
 Build it with `stet build`. Then, in bash:
@@ -36,11 +36,21 @@ A request is one datagram of up to 512 bytes, `TOKEN TAG COMMAND`. The reply beg
 | `alerts N` | Lists up to 8 alerts after number N, and then `more after M` if there are more. Begin with 0 |
 | `watch N` | Acknowledges the alerts up to N. For five minutes, later ones are sent to you every two seconds, under the line `* alerts`. Send it again to acknowledge those, or to keep watching |
 | `reset ZONE N`, `reset main N` | Puts back in service what alert N shut off |
+| `water ZONE MINUTES N` | Owes the zone 0 to 600 minutes of water, in place of any owed before. 0 cancels |
+| `hold ZONE DAY HH:MM N`, `hold main DAY HH:MM N` | Keeps the zone, or every zone, closed until that time, at most 30 days ahead. It replaces any earlier hold, so a time that has come releases it. A held zone's line in `status` ends `, held` |
+| `keep ZONE PERCENT N` | Makes the zone thirsty under 20 to 95% moist, in place of its plants' level. `auto` for PERCENT restores theirs |
+| `orders` | Shows the latest order's number, and what's in force for each zone, as in `lawn: owed 12 min, held until day 2 08:00, keep 90%` |
 | `pipe ZONE sound\|burst\|blocked\|stuck` | Mends or breaks a simulated zone. A stuck one's valve doesn't shut |
 | `pipe main sound\|leaking` | The same for the main line |
 | `skip DAY HH:MM` | Runs the simulation up to that time, at most 30 days ahead |
 
-An alert is a `mismatch`, `burst`, `blocked`, `passed`, `leak`, `dry` or `reset`.
+`water`, `hold` and `keep` are orders. An order's N has to be one more than the garden's latest, which starts at 0. A repeat of the latest order answers `ok` and changes nothing, and any other with the wrong N gets `the latest order is M`. Orders and their number survive a restart.
+
+An alert is a `mismatch`, `burst`, `blocked`, `passed`, `leak`, `dry`, `reset` or `watered`. The last says that a `water` order is paid or the soil is full, as in `watered lawn: 12 of 20 min`.
+
+## Two limits
+- One failed test is enough, so a leak in just that minute blames a sound zone.
+- Suspects go first, so repeated resets can use up very short hours.
 
 ## The garden file
 garden.json is a sample. `tap_flow` and each zone's `flow` are in whole litres a minute, up to 1,000, and `area` is in square metres, up to 10,000. The `hours` may pass midnight, and last all day if both times are the same. There can be 64 zones, each with:
@@ -50,15 +60,15 @@ garden.json is a sample. `tap_flow` and each zone's `flow` are in whole litres a
 - `plants`: grass, flowers, vegetables or shrubs, which sets the roots' depth and thirst
 
 ## What's proved
-These hold for every garden, and whatever the meter and the weather do.
+These hold for every garden, and whatever the meter and the weather do, and whatever is ordered.
 
 **Watering**
 - The open zones never ask for more than the tap can supply.
 - Every zone gets its full soak between runs, tests included, and no run is longer than `plan` says.
 - No run or test begins whose water would run off, counting any rain that's still on the ground. Rain that starts during a run can still cause a minute's runoff.
 - No zone is open outside the permitted hours, or while the main valve is shut.
-- While a zone that has soaked is waiting for water or a test, some zone is open, unless the hours, the rain, the meter or a shut main forbid it. Nothing else cuts a run short.
-- Zones take turns. One goes ahead of a zone that has gone longer without a turn only to be tested as a suspect, or with a run that ends no later than one under way. A zone whose run the hours cut short keeps its place, but not twice in a row.
+- While a zone that has soaked and isn't held is waiting for water or a test, some zone is open, unless the hours, the rain, the meter or a shut main forbid it. Nothing else cuts a run short, except a hold on its zone. After an order or a reset, the next zone opens no sooner than the next minute.
+- Zones take turns. One goes ahead of a waiting zone that has gone longer without a turn only to be tested as a suspect, or with a run that ends no later than one under way. A zone whose run the hours cut short keeps its place, but not twice in a row.
 
 Those are about each minute. It's only tested that they add up to a limit on how long a zone waits, and that no zone gets much more than twice the water of one like it. Reading the garden file, working out each zone's moisture and puddle, and what `plan` and `status` print are only tested too.
 
@@ -71,12 +81,23 @@ Those are about each minute. It's only tested that they add up to a limit on how
 
 That the simulated pipes give such readings, and so that a broken zone is found and a sound one isn't blamed, is only tested. So are the alerts' wording and delivery, and the `dry` alert.
 
+**Orders**
+- A held zone is never open, for a run or a test. Only a new order changes a hold or a level, or adds to what's owed.
+- An order without the next number changes nothing, and is refused unless it repeats the latest. So none takes effect twice, or undoes a later one. A refused order changes nothing and uses no number.
+- A new order isn't confirmed unless it's in force for the zones that it names. It changes no other zone, opens none, and turns on nothing that's shut off.
+- A hold calls off its zone's test if that's under way, and leaves the verdict of one that's over.
+- A zone that's owed minutes waits for water like a thirsty one. Unless it's thirsty, no run begins that's longer than what's owed.
+- Each minute of a run that the meter agrees with pays one that's owed, and nothing else does. The rest is dropped just when the soil has no room for another minute's water.
+- After each minute, a zone that's under its level is thirsty, if its soil has room.
+
+It's only tested that a good order is accepted, and that a zone doesn't get thirsty above its level. So are the limit of 30 days, the refusals' wording, the `watered` alert, and what `orders` prints.
+
 **Resets and saved data**
 - A burst zone stays off, and a shut main stays shut, until a `reset` command names it and its alert. No other command, and no passing of time, does that.
 - Such a reset isn't confirmed unless it was carried out. It opens the main, or leaves the zone waiting for a test, and resets nothing else.
 - No change replaces the garden, winds back its clock, forgets a zone's last run, or rewrites an alert. The latest 10,000 alerts are kept.
 
-The rules in state.stet, which cover the shut-offs, their alerts and that last line, are also checked before each save. The proofs trust Stet's store, and what survives a crash or a failing disk is only tested.
+The rules in state.stet, which cover the shut-offs, their alerts, the orders' numbers and that last line, are also checked before each save. The proofs trust Stet's store, and what survives a crash or a failing disk is only tested.
 
 **The token**
 - A datagram whose first word doesn't have the token's SHA-256 hash runs no command, touches no saved data and gets no reply.
@@ -85,7 +106,7 @@ The rules in state.stet, which cover the shut-offs, their alerts and that last l
 That says nothing of timing. Reading the token's setting, accepting the right token and reading a command's words are only tested.
 
 ## What's tested
-Generated gardens run through faults under a referee, who also limits every zone's wait, with hours as short as a minute. The real server runs on a simulated network and disk, with strangers, sitters who act at once, power losses, and a generated sitter who knows only what the alerts say. Each saved rule is broken on purpose. test/run.py runs the built server at its largest sizes.
+Generated gardens run through faults and orders under a referee, who also counts what's owed and limits every zone's wait, with hours as short as a minute. The real server runs on a simulated network and disk, with strangers, sitters who act at once, power losses, and a generated sitter who knows only what the alerts say. Each saved rule is broken on purpose. test/run.py runs the built server at its largest sizes.
 
 ## The code
-In src/, controller.stet decides each minute and has most of the claims, with zone, schedule, ground, meter and plan beneath it. garden.stet joins it to the made-up weather and plumbing, and state.stet saves that with the alerts, under the rules in lockouts.stet. serve.stet takes the datagrams, with protocol, commands, report and watchers. The claims in main.stet say which functions may reset, run a command or send.
+In src/, controller.stet decides each minute and has most of the claims, with zone, schedule, ground, meter and plan beneath it. garden.stet joins it to the made-up weather and plumbing, and state.stet saves that with the alerts, under the rules in lockouts.stet. orders.stet has the sitter's orders and their numbering. serve.stet takes the datagrams, with protocol, commands, report and watchers. The claims in main.stet say which functions may reset, run a command or send.
