@@ -1,11 +1,11 @@
 # Notes
 
 ## Open questions
-- **Which refusal does an order get if both its number and its zone are wrong?** It's taken to be `the latest order is M`, as for anything else with the wrong number.
-- **When is a blocked zone's test redone, if a hold interrupts it?** It's taken to count as that zone's last test, so the next is due 12 hours later. A suspect's is redone once it has soaked and its hold is over.
+- **Which zones close if `tap` goes under what the open ones ask for?** The ticket doesn't say, but rules 1 and 10 mean that some have to, at once. It's taken that they're gone through in the garden file's order, and each stays open if it fits beside those that stayed before it.
+- **What becomes of a zone that needs more than the `tap` figure by itself?** The order is accepted, and by rule 1 the zone is neither watered nor tested until the figure goes up. So if it's a suspect, the verdict that rule 6 promises waits too, as under a hold, but with no limit of 30 days. Nothing new tells the sitter: `status` shows it waiting, and it can be reported dry.
 
 ## Rules that must always hold
-1. The open zones never ask for more than the tap can supply.
+1. The open zones never ask for more than the tap can supply, which is my `tap` figure while one is in force.
 2. Every zone gets its full soak between runs, and a test counts as a run.
 3. No zone is open outside the permitted hours.
 4. A zone that's found to be burst stays off until I reset it, even through a restart, and the other zones go on being watered, however many are burst or blocked. The one limit is that suspects go first, so repeated resets can use up very short hours.
@@ -15,10 +15,12 @@
 8. A held zone never opens, for a run or a test, until its hold ends or I change it, even through a restart.
 9. No order takes effect twice, or undoes a later one.
 10. No order overloads the tap, cuts a soak, waters outside the hours, or turns on what's shut off.
+11. The `tap` figure that I set stays in force until I change it, even through a restart.
+12. A garden that's never given a `tap` order behaves as it did before there was one.
 
 ## Other rules
 - A zone is thirsty once its soil is under 40 to 60% full, by its plants, and is then watered until it's full. `keep` replaces that level from the next minute.
-- A run is as long as it can be without runoff or overfilling the soil, and at most 30 minutes. A soak is at least 10. A zone that would run off within a minute, or that needs more than the tap, is refused at startup.
+- A run is as long as it can be without runoff or overfilling the soil, and at most 30 minutes. A soak is at least 10. A zone that would run off within a minute, or that needs more than the garden file's tap, is refused at startup.
 - A new garden starts at 00:00 on day 1, with a soak for every zone.
 - The zone whose last turn ended longest ago goes first, however dry the others are. Another goes ahead only with a run that ends no later than the last of those under way. At most one zone opens in a minute.
 - A run or a test is a turn. But a zone whose run is cut short by the end of the hours keeps its place in line, though not twice in a row.
@@ -34,10 +36,13 @@
 - Each minute of a run that the meter agrees with pays one that's owed, even if the run began before the order. Tests pay nothing.
 - A `water` order waits through holds and faults. It ends, with a `watered` alert, in the first minute that leaves it paid, or leaves no room in the soil for another minute's water, even if rain filled it. Replacing or cancelling it raises no alert.
 - A burst or blocked zone refuses `water`, except for 0.
-- A hold closes an open zone at once, and its soak starts then. A test that it interrupts has no verdict, and is redone later. One whose minute is over keeps its verdict.
+- A hold closes an open zone at once, and its soak starts then. A test that it interrupts has no verdict, and is redone later: a suspect's once it has soaked and its hold is over, and a blocked zone's after 12 hours. One whose minute is over keeps its verdict.
 - A held zone, even a suspect, keeps nobody waiting. It can still be reset or reported dry, and a leak still shuts the main.
+- A zone that `tap` closes has had its turn, and its soak and any test go as if a hold had closed it. If the open zones fit the new figure, none closes.
+- A zone that needs more than the `tap` figure, even a suspect, keeps nobody waiting, and keeps its place in line. It can still be reset or given orders.
+- `tap` changes only what the controller asks for. `plan`, the check of the garden file at startup, and the simulated pipes and meter go by the file's figure.
 - An order with the wrong number is refused for that, ahead of any other reason. A refused order changes nothing and uses no number. One that's malformed or out of range isn't a command.
 - The latest 10,000 alerts are kept, and 1,000 sitters can watch at once. A restart ends every watch. `alerts` and `watch` refuse a number that hasn't been reached.
 - An alert is sent, and a command confirmed, only once it's saved. Simulated time stands still while the server is down or can't save.
 - The token is 16 to 256 bytes with no spaces, and whoever has it may use every command.
-- The server won't start on data that was saved for another garden file, even if only the hours differ, and `--seed` only applies to new data. Data from before there were orders opens with none.
+- The server won't start on data that was saved for another garden file, even if only the hours differ, and `--seed` only applies to new data. Data from before there were orders opens with none, and data from before `tap` with no `tap` in force.
