@@ -124,16 +124,16 @@ spec fn has_same_health(before: [Zone], after: [Zone]) -> Bool {
   before.size == after.size and every at, zone in before { after[at].health == zone.health }
 }
 
-spec fn is_busy_if_wanted(zones: [Zone], now: Minute) -> Bool {
-  not are_closed(zones, now) or every zone in zones { not is_waiting(zone, now) }
+spec fn is_busy_if_wanted(zones: [Zone], supply: Int, now: Minute) -> Bool {
+  not are_closed(zones, now) or every zone in zones { not is_waiting(zone, supply, now) }
 }
 
 // Only a suspect may hold up a zone that has gone longer without a turn. Any other goes ahead of it
 // only with a run that ends no later than one that was under way.
-spec fn takes_turns(before: [Zone], after: [Zone], now: Minute) -> Bool {
+spec fn takes_turns(before: [Zone], after: [Zone], supply: Int, now: Minute) -> Bool {
   before.size == after.size and every at, zone in after {
     if zone.run_ends > before[at].run_ends and zone.health is not :suspect {
-      has_waited_longest(before[at].place(), after, now)
+      has_waited_longest(before[at].place(), after, supply, now)
         or any other in before { zone.run_ends <= other.run_ends }
     }
   }
@@ -266,7 +266,7 @@ pub fn Controller.tick(edit self, reading: Reading, weather: Weather, edit alert
       and weather.rain == 0
       and is_permitted(@hours, @now) {
     (every at, zone in old @zones { @zones[at].run_ends >= zone.run_ends })
-      and (@main_valve is :shut(_) or is_busy_if_wanted(@zones, @now))
+      and (@main_valve is :shut(_) or is_busy_if_wanted(@zones, @tap_flow, @now))
   }
 
   // No run or test begins whose water would run off.
@@ -279,7 +279,7 @@ pub fn Controller.tick(edit self, reading: Reading, weather: Weather, edit alert
   }
 
   claim every at, zone in old @zones { runs_as_owed(zone, @zones[at], @now) }
-  claim takes_turns(old @zones, @zones, @now)
+  claim takes_turns(old @zones, @zones, @tap_flow, @now)
   claim every at, zone in old @zones { moves_back(zone, @zones[at], @hours, @now) }
   claim every zone in @zones { zone.has_right_thirst() }
 
@@ -514,10 +514,10 @@ fn Controller.open_next(edit self) {
       and (@zones[at].run_ends == zone.run_ends or not would_run_off(@zones[at], @now))
   }
 
-  claim is_busy_if_wanted(@zones, @now)
-  claim takes_turns(old @zones, @zones, @now)
+  claim is_busy_if_wanted(@zones, @tap_flow, @now)
+  claim takes_turns(old @zones, @zones, @tap_flow, @now)
 
-  if schedule.next_test(@zones, @now) is some(at) {
+  if schedule.next_test(@zones, @tap_flow, @now) is some(at) {
     // The runs that are under way finish first.
     if demand(@zones, @now) == 0 {
       @zones[at].open(@now + 1, will_be_cut_short: false)

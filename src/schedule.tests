@@ -25,7 +25,7 @@ test "a zone waits out its soak, and isn't watered unless it's thirsty" {
 test "a zone under a puddle is neither watered nor tested" {
   flooded = Zone { ..dry_zone(7, 0), ground: Ground { in_soil: 0, puddle: 1 } }
   expect next_run([flooded, dry_zone(7, 500)], 20, now)?.zone == 1
-  expect next_test([Zone { ..flooded, health: each(:suspect, :blocked(1)) }], now) is none
+  expect next_test([Zone { ..flooded, health: each(:suspect, :blocked(1)) }], 20, now) is none
 }
 
 test "a zone can take the last litre of the tap, and no more" {
@@ -42,15 +42,15 @@ test "a small zone goes ahead of a large one only if that doesn't hold it up" {
 
 test "a suspect is tested first, and a blocked zone in its turn" {
   blocked = Zone { ..dry_zone(7, 200), health: :blocked(1) }
-  expect next_test([dry_zone(7, 201), blocked], now) == 1
-  expect next_test([dry_zone(7, 199), blocked], now) is none
-  expect next_test([blocked, Zone { ..blocked, run_ends: 199 }], now) == 1
-  expect next_test([blocked, Zone { ..dry_zone(7, 900), health: :suspect }], now) == 1
+  expect next_test([dry_zone(7, 201), blocked], 20, now) == 1
+  expect next_test([dry_zone(7, 199), blocked], 20, now) is none
+  expect next_test([blocked, Zone { ..blocked, run_ends: 199 }], 20, now) == 1
+  expect next_test([blocked, Zone { ..dry_zone(7, 900), health: :suspect }], 20, now) == 1
 }
 
 test "a blocked zone is left for 12 hours after its last test" {
   blocked = Zone { ..dry_zone(7, now - 12 * 60), health: :blocked(1) }
-  expect next_test([blocked], now - 1) is none and next_test([blocked], now) == 0
+  expect next_test([blocked], 20, now - 1) is none and next_test([blocked], 20, now) == 0
 }
 
 test "a run that the hours cut short keeps its zone's place, but not twice in a row" {
@@ -69,8 +69,8 @@ test "a held zone is neither watered nor tested, and keeps nobody waiting" {
   }
 
   zones = [held, dry_zone(7, 500), dry_zone(7, now + 5)]
-  expect next_test(zones, now) is none and next_run(zones, 20, now)?.zone == 1
-  expect (next_test([held], now + 1) else next_run([held], 20, now + 1)?.zone) == 0
+  expect next_test(zones, 20, now) is none and next_run(zones, 20, now)?.zone == 1
+  expect (next_test([held], 20, now + 1) else next_run([held], 20, now + 1)?.zone) == 0
 }
 
 test "a zone that's owed water takes its turn, and runs for longer than that only if it's thirsty" {
@@ -78,4 +78,12 @@ test "a zone that's owed water takes its turn, and runs for longer than that onl
   expect next_run([dry_zone(7, 499), owed], 20, now)?.zone == 0
   expect next_run([dry_zone(7, 501), owed], 20, now) == Run { zone: 1, minutes: 5 }
   expect next_run([Zone { ..owed, is_thirsty: true }], 20, now)?.minutes == 20
+}
+
+test "a zone that's too large for the tap is neither watered nor tested, and keeps nobody waiting" {
+  large = Zone { ..dry_zone(14, 0), health: each(:sound, :suspect, :blocked(1)) }
+  zones = [large, dry_zone(7, 500)]
+  expect next_test(zones, 13, now) is none and next_run(zones, 13, now)?.zone == 1
+  expect next_test([large, Zone { ..dry_zone(7, 200), health: :blocked(2) }], 13, now) == 1
+  expect (next_test(zones, 14, now) else next_run(zones, 14, now)?.zone) == 0
 }

@@ -3,7 +3,7 @@ import ./alerts { AlertNumber }
 import ./calendar { Minute }
 import ./ground { Ground }
 import ./orders { Level, MinutesOwed, Order }
-import ./plan { Depth, ZonePlan }
+import ./plan { Depth, Flow, ZonePlan }
 import ./weather { Weather }
 
 pub const wilting_percent = 15
@@ -70,13 +70,19 @@ pub fn Zone.has_soaked(self, now: Minute) -> Bool { @soak_minutes_left(now) == 0
 
 pub fn Zone.wants_water(self) -> Bool { @is_thirsty or @top_up.owed > 0 }
 
-pub fn Zone.is_due_for_water(self, now: Minute) -> Bool {
-  @health is :sound and @wants_water() and @has_soaked(now) and not @is_held(now)
+// A zone that the tap can't supply even by itself stays out of the line, or it would hold up the
+// others for ever.
+fn Zone.may_open(self, supply: Flow, now: Minute) -> Bool {
+  @has_soaked(now) and not @is_held(now) and @plan.flow <= supply
+}
+
+pub fn Zone.is_due_for_water(self, supply: Flow, now: Minute) -> Bool {
+  @health is :sound and @wants_water() and @may_open(supply, now)
 }
 
 // A blockage can clear by itself, as when the supply comes back, and trying it wastes nothing.
-pub fn Zone.is_due_for_test(self, now: Minute) -> Bool {
-  @has_soaked(now) and not @is_held(now) and match @health {
+pub fn Zone.is_due_for_test(self, supply: Flow, now: Minute) -> Bool {
+  @may_open(supply, now) and match @health {
     :suspect => true
     :blocked(_) => now - @run_ends >= blocked_retest_minutes
     :sound | :burst(_) => false
