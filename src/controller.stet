@@ -23,6 +23,7 @@ data FailedTest { zone: Size, fault: Fault, reading: Reading }
 // What the current minute is being used for.
 type Stage = watering | testing(zone: Size) | confirming(FailedTest)
 
+// `tap_flow` is the garden file's figure, and `ordered_flow` is the sitter's.
 pub type Controller {
   pub readonly tap_flow: Flow,
   pub readonly hours: Hours,
@@ -30,11 +31,12 @@ pub type Controller {
   pub readonly now: Minute = 0,
   pub readonly main_valve: MainValve = :open,
   stage: Stage = :watering,
+  pub readonly ordered_flow: Flow? = none,
 }
   // The open zones never ask for more than the tap can supply.
   claim @zones.sum(zone => if zone.is_open(@now) { zone.plan.flow } else { 0 }) <= @tap_flow
 
-  // So any zone can be tested alone.
+  // So any zone can be tested alone, unless the tap is turned down.
   claim every zone in @zones { zone.plan.flow <= @tap_flow }
 
   // A zone is open only in the permitted hours, with the main open, and never while it's burst.
@@ -80,10 +82,10 @@ pub type Controller {
     if old @main_valve is :shut(_) { @main_valve == old @main_valve }
   }
 
-  // Only a tick can pass or fail a test, though a hold can call one off. Only a tick or a reset
+  // Only a tick can pass or fail a test, though an order can call one off. Only a tick or a reset
   // changes a zone's health.
   claim every pub method except [tick] { @now == old @now }
-  claim every pub method except [tick, hold] { @stage == old @stage }
+  claim every pub method except [tick, hold, set_tap] { @stage == old @stage }
   claim every pub method except [tick, reset_zone] { has_same_health(old @zones, @zones) }
 
   // Only an order changes a hold or a level, or adds to what's owed.
@@ -196,6 +198,9 @@ pub fn Controller.plan(self) -> Plan {
   Plan { tap_flow: @tap_flow, hours: @hours, zones: @zones.map(zone => zone.plan) }
 }
 
+// The flow that the tap gives now.
+pub fn Controller.supply(self) -> Flow { @ordered_flow else @tap_flow }
+
 // Ends the current minute, which had this reading and weather, and sets the valves for the next.
 pub fn Controller.tick(edit self, reading: Reading, weather: Weather, edit alerts: Alerts) {
   claim @now == old @now + 1
@@ -266,7 +271,7 @@ pub fn Controller.tick(edit self, reading: Reading, weather: Weather, edit alert
       and weather.rain == 0
       and is_permitted(@hours, @now) {
     (every at, zone in old @zones { @zones[at].run_ends >= zone.run_ends })
-      and (@main_valve is :shut(_) or is_busy_if_wanted(@zones, @tap_flow, @now))
+      and (@main_valve is :shut(_) or is_busy_if_wanted(@zones, @ordered_flow else @tap_flow, @now))
   }
 
   // No run or test begins whose water would run off.
@@ -279,7 +284,7 @@ pub fn Controller.tick(edit self, reading: Reading, weather: Weather, edit alert
   }
 
   claim every at, zone in old @zones { runs_as_owed(zone, @zones[at], @now) }
-  claim takes_turns(old @zones, @zones, @tap_flow, @now)
+  claim takes_turns(old @zones, @zones, @ordered_flow else @tap_flow, @now)
   claim every at, zone in old @zones { moves_back(zone, @zones[at], @hours, @now) }
   claim every zone in @zones { zone.has_right_thirst() }
 
@@ -446,6 +451,22 @@ pub fn Controller.hold(edit self, at: Size, until: Minute) {
 
 pub fn Controller.keep(edit self, at: Size, level: Level?) { @zones[at].ordered_level = level }
 
+// Says what the tap gives from now on. An open zone closes at once unless it fits beside those
+// before it that stay open.
+pub fn Controller.set_tap(edit self, flow: Flow?) {
+  supply = flow else @tap_flow
+  if supply > @tap_flow { fail Refusal.too_much_flow(@tap_flow) }
+  @ordered_flow = flow
+
+  var spare_flow: Int = supply
+  for edit zone in @zones {
+    if not zone.is_open(@now) { continue }
+    if zone.plan.flow <= spare_flow { spare_flow -= zone.plan.flow } else { zone.close(@now) }
+  }
+
+  if @stage is :testing(at) and not @zones[at].is_open(@now) { @stage = :watering }
+}
+
 // ## Finding faults
 
 fn Controller.shut_main(edit self, reading: Reading, edit alerts: Alerts) {
@@ -514,16 +535,16 @@ fn Controller.open_next(edit self) {
       and (@zones[at].run_ends == zone.run_ends or not would_run_off(@zones[at], @now))
   }
 
-  claim is_busy_if_wanted(@zones, @tap_flow, @now)
-  claim takes_turns(old @zones, @zones, @tap_flow, @now)
+  claim is_busy_if_wanted(@zones, @ordered_flow else @tap_flow, @now)
+  claim takes_turns(old @zones, @zones, @ordered_flow else @tap_flow, @now)
 
-  if schedule.next_test(@zones, @tap_flow, @now) is some(at) {
+  if schedule.next_test(@zones, @supply(), @now) is some(at) {
     // The runs that are under way finish first.
     if demand(@zones, @now) == 0 {
       @zones[at].open(@now + 1, will_be_cut_short: false)
       @stage = :testing(at)
     }
-  } else if schedule.next_run(@zones, @tap_flow, @now) is some(run) {
+  } else if schedule.next_run(@zones, @supply(), @now) is some(run) {
     proof plan.shorter_run_fits(@zones[run.zone].plan, run.minutes)
     will_be_cut_short = @hours.room_for(calendar.time_of(@now), run.minutes) < run.minutes
     @zones[run.zone].open(@now + run.minutes, will_be_cut_short)

@@ -31,6 +31,7 @@ pub spec fn Garden.obeys(self, before: Garden, order: Order) -> Bool {
 spec fn Garden.is_named(self, at: Int, order: Order) -> Bool {
   match order {
     :hold("main", _) => true
+    :tap(_) => false
     :water(name, _) | :hold(name, _) | :keep(name, _) =>
       @controller.zones.find_where(zone => zone.plan.name == name) is some(named) and named == at
   }
@@ -51,6 +52,7 @@ pub fn Garden.carry_out(edit self, order: Order) {
     }
     :hold(zone, until) => @controller.hold(@zone_called(zone), until)
     :keep(zone, level) => @controller.keep(@zone_called(zone), level)
+    :tap(flow) => @controller.set_tap(flow)
   }
 }
 

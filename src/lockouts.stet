@@ -31,7 +31,8 @@ pub fn keeps_main_shut(before: Controller, after: Controller, reset: Text?) -> B
 }
 
 pub fn keeps_orders(before: Controller, after: Controller) -> Bool {
-  after.zones.size == before.zones.size
+  after.ordered_flow == before.ordered_flow
+    and after.zones.size == before.zones.size
     and every at, zone in before.zones { after.zones[at].keeps_orders_of(zone) }
 }
 

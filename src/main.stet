@@ -28,6 +28,7 @@ claim never uses State.reset except [commands.run]
 claim never uses Controller.water except [State.give_order]
 claim never uses Controller.hold except [State.give_order]
 claim never uses Controller.keep except [State.give_order]
+claim never uses Controller.set_tap except [State.give_order]
 claim never uses State.give_order except [commands.run]
 
 // There's one controller, and it sees only the garden's own meter and weather.

@@ -304,6 +304,7 @@ const every_command: List<Text> = [
   "water lawn 5 1",
   "hold main 3 00:00 1",
   "keep lawn 90 1",
+  "tap 16 1",
   "pipe roses sound",
   "pipe lawn burst",
   "pipe main sound",
@@ -677,6 +678,12 @@ const malformed_orders: List<Text> = [
   "keep lawn 50",
   "keep lawn 50 -1",
   "keep lawn auto 9223372036854775808",
+  "tap 0 1",
+  "tap 1001 1",
+  "tap 16.5 1",
+  "tap -1 1",
+  "tap 16",
+  "tap auto",
   "orders 1",
 ]
 
@@ -715,6 +722,143 @@ test "whatever fails, an order is saved with its number, and is kept if either c
     saved = ask("orders")
     expect saved == obeyed or (saved == "t ok\nlatest order 0\n" and not replies.has("t ok\n"))
     expect ask(order) == "t ok\n" and ask("orders") == obeyed
+  })
+}
+
+// ## Turning the tap down
+
+test "the zones take turns under the figure that's ordered" {
+  with_server(() => {
+    expect ask("tap 16 1") == "t ok\n"
+    expect zone_at("1 22:05", "lawn") == "lawn: 39% moist, watering for 15 min"
+    expect zone_at("1 22:05", "bank") == "bank: 38% moist, waiting"
+    expect ask("status").contains("asking 14 of 16 L/min")
+    expect_opens_at("bank", "1 22:19", "1 22:20")
+    expect_opens_at("roses", "1 22:20", "1 22:21")
+    expect_opens_at("beans", "1 22:25", "1 22:26")
+  })
+}
+
+test "the figure lasts through a restart with the same garden file, and plan shows the file's" {
+  with_server(() => {
+    expect ask("tap 16 1") == "t ok\n" and ask("keep hedge 30 2") == "t ok\n"
+    for _ in 0..2 {
+      expect ask("orders") == "t ok\nlatest order 2\ntap 16 L/min\nhedge: keep 30%\n"
+      expect ask("plan").starts_with("t ok\ntap 24 L/min, hours 22:00 to 06:00\n")
+      expect ask("status").contains("asking 0 of 16 L/min")
+      power_loss()
+      start([])
+    }
+  })
+}
+
+test "tap auto opens nothing until the next minute, and a late copy doesn't undo it" {
+  with_server(() => {
+    _ = ask("tap 16 1")
+    _ = ask("skip 1 22:05")
+    expect ask("tap auto 2") == "t ok\n"
+    expect ask("status").contains("asking 14 of 24 L/min")
+    expect ask("orders") == "t ok\nlatest order 2\n"
+    expect zone_at("1 22:06", "bank") == "bank: 38% moist, watering for 6 min"
+    expect ask("tap 16 1") == "t error the latest order is 2\n"
+    expect ask("status").contains("asking 24 of 24 L/min")
+  })
+}
+
+test "a figure above the garden file's is refused, and any other replaces the last" {
+  with_server(() => {
+    expect ask("tap 25 1") == "t error the tap gives at most 24 L/min\n"
+    expect ask("tap 25 2") == "t error the latest order is 0\n"
+    expect ask("tap 24 1") == "t ok\n" and ask("tap 24 1") == "t ok\n"
+    expect ask("tap auto 1") == "t error the latest order is 1\n"
+    expect ask("orders") == "t ok\nlatest order 1\ntap 24 L/min\n"
+
+    expect ask("tap 1 2") == "t ok\n" and ask("tap 20 3") == "t ok\n"
+    expect ask("tap 1000 4") == "t error the tap gives at most 24 L/min\n"
+    expect ask("orders") == "t ok\nlatest order 3\ntap 20 L/min\n"
+  })
+}
+
+test "a burst is traced under a lower figure, and the others are watered" {
+  with_server(() => {
+    for command in ["tap 16 1", "pipe roses burst", "skip 1 23:30"] { _ = ask(command) }
+
+    expect ask("alerts 0").lines()[1..].map(line => line.cut_text(": ").0) == [
+      "1 day 1 22:22 mismatch bank roses",
+      "2 day 1 22:48 burst roses",
+      "3 day 1 22:52 passed bank",
+    ]
+    expect ask("status").contains("asking 0 of 16 L/min")
+    expect zone_at("1 23:30", "beans") == "beans: 99% moist, idle"
+  })
+}
+
+test "a burst still gushes as the garden file's tap lets it" {
+  with_server(() => {
+    for command in ["tap 14 1", "pipe lawn burst", "skip 1 22:00"] { _ = ask(command) }
+
+    expect ask("status").contains("asking 14 of 14 L/min, meter 35.")
+  })
+}
+
+// At 22:05 the lawn is taking 14 L/min, and the bank 10.
+test "the open zones that don't fit a new figure close at once, and then soak" {
+  (flow, asked, lawn, bank) = each(
+    (24, 24, "watering for 15 min", "watering for 2 min"),
+    (23, 14, "watering for 15 min", "soaking for 29 min"),
+    (14, 14, "watering for 15 min", "soaking for 29 min"),
+    (13, 10, "soaking for 35 min", "watering for 2 min"),
+    (9, 0, "soaking for 35 min", "soaking for 29 min"),
+  )
+  with_server(() => {
+    _ = ask("skip 1 22:05")
+    expect ask("tap {flow} 1") == "t ok\n"
+    expect ask("status").contains("asking {asked} of {flow} L/min")
+    expect zone_at("1 22:05", "lawn").ends_with(lawn) and zone_at("1 22:05", "bank").ends_with(bank)
+
+    _ = ask("skip 1 23:00")
+    expect ask("alerts 0") == "t ok\n"
+  })
+}
+
+test "a zone that needs more than the figure waits for it to go up, and the others are watered" {
+  with_server(() => {
+    expect ask("tap 13 1") == "t ok\n" and ask("water lawn 5 2") == "t ok\n"
+    expect zone_at("3 22:00", "lawn").ends_with("waiting")
+    expect ask("alerts 0") == "t ok\n1 day 3 07:46 dry lawn: under 15% moist, and wilting\n"
+    expect ask("orders") == "t ok\nlatest order 2\ntap 13 L/min\nlawn: owed 5 min\n"
+
+    _ = ask("skip 4 21:00")
+    expect ask("tap 14 3") == "t ok\n"
+    expect_opens_at("lawn", "4 21:59", "4 22:00")
+  })
+}
+
+test "a test that no longer fits is called off, and is redone when the figure goes up" {
+  with_server(() => {
+    burst_roses()
+    expect zone_at("1 22:35", "roses").ends_with("being tested")
+    expect ask("tap 5 1") == "t ok\n" and ask("keep hedge 90 2") == "t ok\n"
+    expect ask("status").contains("asking 0 of 5 L/min")
+    expect zone_at("1 23:59", "hedge").contains("watering")
+    expect zone_at("2 02:00", "roses").ends_with("waiting for a test")
+    expect ask("alerts 1") == "t ok\n"
+
+    expect ask("tap 6 3") == "t ok\n"
+    _ = ask("skip 2 03:00")
+    expect ask("alerts 1").contains("burst roses")
+    expect zone_at("2 03:00", "lawn").ends_with("waiting for a test")
+  })
+}
+
+test "a test keeps its verdict if it fits the new figure, or its minute is over" {
+  (time, flow) = each(("1 22:35", 6), ("1 22:36", 5))
+  with_server(() => {
+    burst_roses()
+    _ = ask("skip {time}")
+    expect ask("tap {flow} 1") == "t ok\n"
+    _ = ask("skip 1 22:37")
+    expect ask("alerts 1").starts_with("t ok\n2 day 1 22:37 burst roses")
   })
 }
 

@@ -1,16 +1,19 @@
 // The sitter's orders. Datagrams come late or twice, so each order carries the next number.
 import ./calendar { Minute }
+import ./plan { Flow }
 import ./refusal { Refusal }
 
 pub type OrderNumber = Int where it >= 0
 pub type MinutesOwed = Int where 0 <= it <= 600
 pub type Level = Int where 20 <= it <= 95  // percent moist
 
-// A hold on "main" is one on every zone, and a level of none is the plants' own.
+// A hold on "main" is one on every zone, and a level of none is the plants' own. A flow of none is
+// the garden file's.
 pub type Order =
   | water(zone: Text, minutes: MinutesOwed)
   | hold(valve: Text, until: Minute)
   | keep(zone: Text, level: Level?)
+  | tap(flow: Flow?)
 
 // The latest order that was accepted, and its number.
 pub data LatestOrder { number: OrderNumber = 0, order: Order? = none }

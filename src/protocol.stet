@@ -4,6 +4,7 @@ import sha256
 import ./alerts { AlertNumber }
 import ./calendar { Minute }
 import ./orders { Level, MinutesOwed, Order, OrderNumber }
+import ./plan { Flow }
 import ./plumbing { Pipe }
 import ./refusal { Refusal }
 
@@ -63,6 +64,8 @@ fn parse_command(words: [Str]) -> Command? {
     ["keep", zone, "auto", number] => numbered(:keep(zone, none), number)
     ["keep", zone, percent, number] =>
       numbered(:keep(zone, try Level.of(try percent.parse_digits(10))), number)
+    ["tap", "auto", number] => numbered(:tap(none), number)
+    ["tap", flow, number] => numbered(:tap(try Flow.of(try flow.parse_digits(10))), number)
     ["skip", day, time] => :skip(try calendar.parse_minute(day, time))
     ["pipe", "main", "leaking"] => :set_main_leaking(true)
     ["pipe", "main", "sound"] => :set_main_leaking(false)

@@ -1,6 +1,7 @@
 // Why a command wasn't carried out.
 import ./alerts { AlertNumber }
 import ./orders { OrderNumber }
+import ./plan { Flow }
 
 pub type Refusal =
   | not_a_command
@@ -10,6 +11,7 @@ pub type Refusal =
   | shut_off(by: AlertNumber)
   | wrong_order(latest: OrderNumber)
   | too_far_ahead(max_days: Int)
+  | too_much_flow(max: Flow)
   | too_many_watchers
   | maybe_unsaved
 
@@ -21,6 +23,7 @@ pub fn Refusal.reason(self) -> Text {
     :wrong_alert(alert) | :shut_off(alert) => "it was shut off by alert {alert}"
     :wrong_order(latest) => "the latest order is {latest}"
     :too_far_ahead(max_days) => "that's more than {max_days} days ahead"
+    :too_much_flow(max) => "the tap gives at most {max} L/min"
     :too_many_watchers => "too many sitters are watching"
     :maybe_unsaved => "that may not have been saved, so send it again"
   }

@@ -29,7 +29,7 @@ pub fn status_lines(garden: Garden) -> List<Text> {
   flow = demand(controller.zones, controller.now)
   var lines: List<Text> = [
     "{format_minute(controller.now)}, {if weather.rain > 0 { "raining" } else { weather.sky.name }}",
-    "asking {flow} of {controller.tap_flow} L/min, meter {meter.format(garden.reading())}",
+    "asking {flow} of {controller.supply()} L/min, meter {meter.format(garden.reading())}",
     match controller.main_valve {
       :open => "main: open"
       :shut(alert) => "main: shut until reset (alert {alert})"
@@ -65,6 +65,7 @@ fn watering_activity(zone: Zone, hours: Hours, now: Minute) -> Text {
 
 pub fn order_lines(latest: OrderNumber, garden: Garden) -> List<Text> {
   var lines: List<Text> = ["latest order {latest}"]
+  if garden.controller.ordered_flow is some(flow) { lines.push("tap {flow} L/min") }
   for zone in garden.controller.zones {
     var parts = List<Text>()
     if zone.top_up.owed > 0 { parts.push("owed {zone.top_up.owed} min") }

@@ -114,7 +114,8 @@ test "an order can't be carried out or undone without the next number" {
   var held = new_state()
   held.give_order(:hold("lawn", 500), 1)
 
-  order: Order = each(:water("lawn", 5), :hold("lawn", 0), :hold("main", 500), :keep("lawn", 90))
+  order: Order =
+    each(:water("lawn", 5), :hold("lawn", 0), :hold("main", 500), :keep("lawn", 90), :tap(16))
   expect verdict(held, state => state.give_order(order, 2)) == "allowed"
   expect verdict(held, state => state.garden_to_edit().carry_out(order)) == rule
   expect verdict(held, state => state.planted = new_state().planted) == rule

@@ -50,6 +50,7 @@ pub spec fn Zone.under(self, order: Order, now: Minute) -> Zone {
     :hold(_, until) if until <= now => Zone { ..self, held_until: until }
     :hold(_, until) => Zone { ..self, held_until: until, run_ends: min(@run_ends, now) }
     :keep(_, level) => Zone { ..self, ordered_level: level }
+    :tap(_) => self
   }
 }
 
