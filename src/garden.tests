@@ -1,7 +1,7 @@
 // Runs generated gardens under a referee, who keeps its own record of the valves.
 import ./calendar { TimeOfDay, minutes_per_day }
 import ./orders { Level, MinutesOwed }
-import ./plan { Hours, Plants, Slope, Soil, ZonePlan }
+import ./plan { Flow, Hours, Plants, Slope, Soil, ZonePlan }
 import ./plumbing { Pipe }
 import ./samples { sample_plan }
 import ./zone { Zone }
@@ -52,13 +52,15 @@ type Referee {
   garden: Garden,
   alerts: Alerts = Alerts.new(),
   records: List<Record>,
+  supply: Flow,
   is_leak_reported: Bool = false,
   was_leaking: Bool = false,
   was_raining: Bool = false,
 }
 
 fn Referee.new(plan: Plan, seed: Int) -> Referee {
-  Referee { garden: Garden.new(plan, seed), records: List.filled(plan.zones.size, Record {}) }
+  records = List.filled(plan.zones.size, Record {})
+  Referee { garden: Garden.new(plan, seed), records, supply: plan.tap_flow }
 }
 
 fn Referee.pass_minutes(edit self, count: Int) {
@@ -130,7 +132,7 @@ fn Referee.check_valves(edit self) -> Int {
     flow += zone.plan.flow
   }
 
-  expect flow <= controller.tap_flow
+  expect flow <= @supply
   flow
 }
 
@@ -173,7 +175,8 @@ fn Referee.check_waits(edit self) {
   longest_wait = 3 * @records.size * min(30, @permitted_minutes())
   controller = @garden.controller
   for at, edit record in @records {
-    is_waiting = wants_the_tap(controller.zones[at], record, controller.now)
+    zone = controller.zones[at]
+    is_waiting = zone.plan.flow <= @supply and wants_the_tap(zone, record, controller.now)
     record.minutes_waited = if is_waiting { record.minutes_waited + 1 } else { 0 }
     expect record.minutes_waited <= longest_wait
   }
@@ -251,6 +254,23 @@ fn Referee.keep(edit self, at: ZoneAt, level: Level?) {
   @records[at].level = level
 }
 
+// Orders a figure that's up to the garden file's, or goes back to that one.
+fn Referee.set_tap(edit self, choice: u8?) {
+  before = copy @garden.controller
+  flow: Flow? = choice.map(number => 1 + Int(number) % before.tap_flow)
+  @garden.carry_out(:tap(flow))
+  @supply = flow else before.tap_flow
+
+  zones = @garden.controller.zones
+  asked = zones.filter(zone => zone.is_open(before.now)).sum(zone => zone.plan.flow)
+  expect asked <= @supply
+  for at, zone in zones {
+    if zone.is_open(before.now) == before.zones[at].is_open(before.now) { continue }
+    expect not zone.is_open(before.now) and asked + zone.plan.flow > @supply
+    @records[at].last_open = before.now - 1
+  }
+}
+
 // ## The tests
 
 // Most of a day is quiet, so this goes straight to where a fault would matter.
@@ -273,6 +293,7 @@ type OrderStep =
   | water(ZoneAt, MinutesOwed)
   | hold(only: ZoneAt?, minutes: u8)
   | keep(ZoneAt, Level?)
+  | tap(choice: u8?)
 
 fn Referee.take_step(edit self, step: Step) {
   match step {
@@ -304,6 +325,7 @@ test "the rules hold whatever is ordered" (layout: Layout, rounds: List<(Step, O
       :water(at, minutes) => referee.water(at, minutes)
       :hold(only, minutes) => referee.hold(only, minutes)
       :keep(at, level) => referee.keep(at, level)
+      :tap(choice) => referee.set_tap(choice)
     }
   }
 
@@ -349,6 +371,22 @@ test "no zone waits for ever, whichever others are burst or blocked" (
   var referee = Referee.new(Plan { ..layout.plan(), hours }, layout.seed)
   referee.break_pipes(faults)
   referee.pass_minutes(night.days_to_watch * minutes_per_day)
+}
+
+test "no zone that fits waits for ever, however far the tap is turned down" (
+  layout: Layout,
+  faults: [meter.Fault?; zone_count],
+  choice: u8,
+  minutes_in: u8,
+) {
+  var referee = Referee.new(layout.plan(), layout.seed)
+  referee.break_pipes(faults)
+  referee.wait_for_open_valve()
+  referee.pass_minutes(minutes_in)
+  for figure in [some(choice), none] {
+    referee.set_tap(figure)
+    referee.pass_minutes(3 * minutes_per_day)
+  }
 }
 
 test "the other zones stay moist for a month while one is burst and one is blocked" {

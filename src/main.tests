@@ -697,9 +697,15 @@ test "an order that's malformed or out of range isn't a command" {
 
 test "of the sitters who send orders with one number at once, just one is obeyed" {
   with_server(() => {
-    orders = ["water lawn 5 1", "hold bank 2 00:00 1", "water lawn 5 1", "keep roses 90 1"]
-    lines = ["lawn: owed 5", "bank: held", "lawn: owed 5", "roses: keep"]
-    replies = simulate(only: [], () => tasks.map_index(4, at => ask(orders[at], "sitter-{at}")))
+    orders = [
+      "water lawn 5 1",
+      "hold bank 2 00:00 1",
+      "water lawn 5 1",
+      "keep roses 90 1",
+      "tap 9 1",
+    ]
+    lines = ["lawn: owed 5", "bank: held", "lawn: owed 5", "roses: keep", "tap 9"]
+    replies = simulate(only: [], () => tasks.map_index(5, at => ask(orders[at], "sitter-{at}")))
 
     in_force = ask("orders")
     expect in_force.starts_with("t ok\nlatest order 1\n") and in_force.lines().size == 3
@@ -711,14 +717,15 @@ test "of the sitters who send orders with one number at once, just one is obeyed
 }
 
 test "whatever fails, an order is saved with its number, and is kept if either copy was confirmed" {
+  (order, line) =
+    each(("hold lawn 2 08:00 1", "lawn: held until day 2 08:00"), ("tap 16 1", "tap 16 L/min"))
   with_server(() => {
-    order = "hold lawn 2 08:00 1"
     replies = simulate(() => tasks.map_index(2, at => ask(order, "sitter-{at}")))
     wait(1m)
     power_loss()
     start([])
 
-    obeyed = "t ok\nlatest order 1\nlawn: held until day 2 08:00\n"
+    obeyed = "t ok\nlatest order 1\n{line}\n"
     saved = ask("orders")
     expect saved == obeyed or (saved == "t ok\nlatest order 0\n" and not replies.has("t ok\n"))
     expect ask(order) == "t ok\n" and ask("orders") == obeyed
