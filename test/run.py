@@ -60,7 +60,7 @@ def check_largest_garden(sitter):
 
 
 def check_largest_orders(sitter):
-    """Gives every zone every order, and returns the orders as they stand 30 days later."""
+    """Gives every zone every order, and checks them 30 days later."""
     sound = [name for name in NAMES if name not in (NAMES[7], NAMES[40])]
     orders = ["hold main 61 00:00"]
     orders += [f"keep {name} 95" for name in NAMES] + [f"water {name} 600" for name in sound]
@@ -74,8 +74,24 @@ def check_largest_orders(sitter):
     began = time.monotonic()
     assert ask(sitter, "skip 61 00:00") == ["ok", "day 61 00:00"]
     print(f"30 days of 64 zones with orders took {time.monotonic() - began:.2f} s")
+    assert ask(sitter, "orders")[2:] == [f"{name}: keep 95%" for name in NAMES]
+
+
+def check_lowest_tap(sitter):
+    """Turns the tap down under the open zones, and returns the orders 30 days later."""
+    number = int(ask(sitter, "orders")[1].split()[-1])
+    assert ask(sitter, "skip 61 12:00")[0] == "ok"
+    assert int(ask(sitter, "status")[2].split()[1]) > 1
+    for number, flow in enumerate([1000, 100, 1, 30], number + 1):
+        assert ask(sitter, f"tap {flow} {number}") == ["ok"]
+        _, asked, _, supply, *_ = ask(sitter, "status")[2].split()
+        assert int(asked) <= int(supply) == flow
+
+    began = time.monotonic()
+    assert ask(sitter, "skip 91 12:00") == ["ok", "day 91 12:00"]
+    print(f"30 days of 64 zones with the tap turned down took {time.monotonic() - began:.2f} s")
     in_force = ask(sitter, "orders")
-    assert in_force[2:] == [f"{name}: keep 95%" for name in NAMES]
+    assert in_force[2:] == ["tap 30 L/min"] + [f"{name}: keep 95%" for name in NAMES]
     return in_force
 
 
@@ -106,7 +122,7 @@ def check_fastest_clock(sitter):
     for _ in range(100):
         status = ask(sitter, "status")
         assert shut_off_zones(status) == [NAMES[7], NAMES[40]]
-        if int(status[1].split()[1]) >= 63:
+        if int(status[1].split()[1]) >= 93:
             return
         time.sleep(0.2)
     raise AssertionError("the clock didn't run")
@@ -131,7 +147,8 @@ def main():
     try:
         sitter = connect()
         check_largest_garden(sitter)
-        orders = check_largest_orders(sitter)
+        check_largest_orders(sitter)
+        orders = check_lowest_tap(sitter)
         check_flood(sitter)
         check_most_watchers(sitter)
 
