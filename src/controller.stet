@@ -34,7 +34,9 @@ pub type Controller {
   pub readonly ordered_flow: Flow? = none,
 }
   // The open zones never ask for more than the tap can supply.
-  claim @zones.sum(zone => if zone.is_open(@now) { zone.plan.flow } else { 0 }) <= @tap_flow
+  claim @zones.sum(zone => if zone.is_open(@now) { zone.plan.flow } else { 0 })
+    <= (@ordered_flow else @tap_flow)
+    <= @tap_flow
 
   // So any zone can be tested alone, unless the tap is turned down.
   claim every zone in @zones { zone.plan.flow <= @tap_flow }
@@ -92,6 +94,9 @@ pub type Controller {
   claim every method except [water, hold, keep] {
     every at, zone in old @zones { @zones[at].keeps_orders_of(zone) }
   }
+
+  // The sitter's figure stays in force until the sitter changes it.
+  claim every method except [set_tap] { @ordered_flow == old @ordered_flow }
 
 // The hours last from 1 minute to a whole day.
 spec fn is_permitted(hours: Hours, now: Int) -> Bool {
@@ -185,6 +190,13 @@ spec fn runs_as_owed(before: Zone, after: Zone, now: Int) -> Bool {
 spec fn would_run_off(zone: Zone, now: Int) -> Bool {
   growth = zone.plan.sprinkle() - zone.plan.soil.intake
   zone.ground.puddle + (zone.run_ends - now) * growth > zone.plan.slope.max_puddle
+}
+
+// Whether a zone that was open has just been closed, and wouldn't fit beside those that still are.
+pub spec fn Controller.has_crowded_out(self, at: Int, before: Zone) -> Bool {
+  before.is_open(@now)
+    and @zones[at] == Zone { ..before, run_ends: @now }
+    and demand(@zones, @now) + before.plan.flow > (@ordered_flow else @tap_flow)
 }
 
 pub Controller is store.Row
@@ -454,12 +466,41 @@ pub fn Controller.keep(edit self, at: Size, level: Level?) { @zones[at].ordered_
 // Says what the tap gives from now on. An open zone closes at once unless it fits beside those
 // before it that stay open.
 pub fn Controller.set_tap(edit self, flow: Flow?) {
+  claim fails == (flow is some(figure) and figure > @tap_flow)
+  claim if fails { identical(self, old self) } else { @ordered_flow == flow }
+
+  // No run is cut short that there's room for.
+  claim every at, zone in old @zones { @zones[at] == zone or @has_crowded_out(at, zone) }
+  claim if demand(old @zones, @now) <= (flow else @tap_flow) { @zones == old @zones }
+
+  // A test is called off only if it's under way, and its zone needs more than the new figure.
+  claim if succeeds
+      and old @stage is :testing(at)
+      and @zones[at].plan.flow > (flow else @tap_flow) {
+    @stage is :watering
+  } else {
+    @stage == old @stage
+  }
+
   supply = flow else @tap_flow
   if supply > @tap_flow { fail Refusal.too_much_flow(@tap_flow) }
   @ordered_flow = flow
 
   var spare_flow: Int = supply
-  for edit zone in @zones {
+  for at in 0..@zones.size {
+    invariant @zones.size == old @zones.size
+    invariant 0 <= spare_flow == supply - demand(@zones[..at], @now)
+    invariant every other, zone in old @zones {
+      @zones[other] == zone
+        or (other < at
+          and zone.is_open(@now)
+          and @zones[other] == Zone { ..zone, run_ends: @now }
+          and zone.plan.flow > spare_flow)
+    }
+
+    invariant if demand(old @zones, @now) <= supply { @zones == old @zones }
+
+    edit zone = @zones[at]
     if not zone.is_open(@now) { continue }
     if zone.plan.flow <= spare_flow { spare_flow -= zone.plan.flow } else { zone.close(@now) }
   }

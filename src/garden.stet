@@ -19,12 +19,21 @@ pub fn Garden.zone_called(self, name: Str) -> Size {
   @controller.zones.find_where(zone => zone.plan.name == name) else fail Refusal.no_such_zone
 }
 
-// Whether the order is in force for the zones that it names, and the others are as they were.
+// Whether the order is in force for the zones that it names, and the others are as they were. A
+// `tap` names none, but closes those that it leaves no room for.
 pub spec fn Garden.obeys(self, before: Garden, order: Order) -> Bool {
-  @controller.zones.size == before.controller.zones.size
+  flow = if order is :tap(ordered) { ordered } else { before.controller.ordered_flow }
+  @controller.ordered_flow == flow
+    and @controller.zones.size == before.controller.zones.size
     and every at, zone in before.controller.zones {
-      @controller.zones[at]
-        == if before.is_named(at, order) { zone.under(order, before.controller.now) } else { zone }
+      expected = if before.is_named(at, order) {
+        zone.under(order, before.controller.now)
+      } else {
+        zone
+      }
+
+      @controller.zones[at] == expected
+        or (order is :tap(_) and @controller.has_crowded_out(at, zone))
     }
 }
 
