@@ -1,5 +1,5 @@
 # Garden watering controller
-A simulated sprinkler controller, which a plant sitter talks to over UDP. It follows each zone's moisture through made-up weather, and in the permitted hours the zones take turns at one tap, in short runs with a soak between them. When its one meter disagrees with the open zones, it tests them one at a time and reports the culprit. The sitter can also give orders, to top a zone up, hold it closed or keep it wetter.
+A simulated sprinkler controller, which a plant sitter talks to over UDP. It follows each zone's moisture through made-up weather, and in the permitted hours the zones take turns at one tap, in short runs with a soak between them. When its one meter disagrees with the open zones, it tests them one at a time and reports the culprit. The sitter can also give orders, to top a zone up, hold it closed, keep it wetter or turn the tap down.
 
 ## Try it
 Build it with `stet build`. Then, in bash:
@@ -39,12 +39,15 @@ A request is one datagram of up to 512 bytes, `TOKEN TAG COMMAND`. The reply beg
 | `water ZONE MINUTES N` | Owes the zone 0 to 600 minutes of water, in place of any owed before. 0 cancels |
 | `hold ZONE DAY HH:MM N`, `hold main DAY HH:MM N` | Keeps the zone, or every zone, closed until that time, at most 30 days ahead. It replaces any earlier hold, so a time that has come releases it. A held zone's line in `status` ends `, held` |
 | `keep ZONE PERCENT N` | Makes the zone thirsty under 20 to 95% moist, in place of its plants' level. `auto` for PERCENT restores theirs |
-| `orders` | Shows the latest order's number, and what's in force for each zone, as in `lawn: owed 12 min, held until day 2 08:00, keep 90%` |
+| `tap FLOW N` | Says that the tap now supplies FLOW whole litres a minute, from 1 up to the garden file's figure. `auto` for FLOW goes back to the file's. `status` shows the new figure, and `plan` still shows the file's |
+| `orders` | Shows the latest order's number, any `tap` in force, as in `tap 16 L/min`, and what's in force for each zone, as in `lawn: owed 12 min, held until day 2 08:00, keep 90%` |
 | `pipe ZONE sound\|burst\|blocked\|stuck` | Mends or breaks a simulated zone. A stuck one's valve doesn't shut |
 | `pipe main sound\|leaking` | The same for the main line |
 | `skip DAY HH:MM` | Runs the simulation up to that time, at most 30 days ahead |
 
-`water`, `hold` and `keep` are orders. An order's N has to be one more than the garden's latest, which starts at 0. A repeat of the latest order answers `ok` and changes nothing, and any other with the wrong N gets `the latest order is M`. Orders and their number survive a restart.
+`water`, `hold`, `keep` and `tap` are orders. An order's N has to be one more than the garden's latest, which starts at 0. A repeat of the latest order answers `ok` and changes nothing, and any other with the wrong N gets `the latest order is M`. Orders and their number survive a restart.
+
+If the open zones ask for more than a new `tap` figure, those that don't fit close at once, and the ones that come first in the garden file get the room. A zone that needs more than the figure by itself is neither watered nor tested until the figure goes up, and the others carry on without it.
 
 An alert is a `mismatch`, `burst`, `blocked`, `passed`, `leak`, `dry`, `reset` or `watered`. The last says that a `water` order is paid or the soil is full, as in `watered lawn: 12 of 20 min`.
 
@@ -63,12 +66,12 @@ garden.json is a sample. `tap_flow` and each zone's `flow` are in whole litres a
 These hold for every garden, and whatever the meter and the weather do, and whatever is ordered.
 
 **Watering**
-- The open zones never ask for more than the tap can supply.
+- The open zones never ask for more than the tap can supply, even just after it's turned down.
 - Every zone gets its full soak between runs, tests included, and no run is longer than `plan` says.
 - No run or test begins whose water would run off, counting any rain that's still on the ground. Rain that starts during a run can still cause a minute's runoff.
 - No zone is open outside the permitted hours, or while the main valve is shut.
-- While a zone that has soaked and isn't held is waiting for water or a test, some zone is open, unless the hours, the rain, the meter or a shut main forbid it. Nothing else cuts a run short, except a hold on its zone. After an order or a reset, the next zone opens no sooner than the next minute.
-- Zones take turns. One goes ahead of a waiting zone that has gone longer without a turn only to be tested as a suspect, or with a run that ends no later than one under way. A zone whose run the hours cut short keeps its place, but not twice in a row.
+- While a zone that has soaked, isn't held and fits the tap by itself is waiting for water or a test, some zone is open, unless the hours, the rain, the meter or a shut main forbid it. Nothing else cuts a run short, except a hold on its zone, or a `tap` that leaves no room for it. After an order or a reset, the next zone opens no sooner than the next minute.
+- Zones take turns. One goes ahead of such a waiting zone that has gone longer without a turn only to be tested as a suspect, or with a run that ends no later than one under way. A zone whose run the hours cut short keeps its place, but not twice in a row.
 
 Those are about each minute. It's only tested that they add up to a limit on how long a zone waits, and that no zone gets much more than twice the water of one like it. Reading the garden file, working out each zone's moisture and puddle, and what `plan` and `status` print are only tested too.
 
@@ -84,20 +87,22 @@ That the simulated pipes give such readings, and so that a broken zone is found 
 **Orders**
 - A held zone is never open, for a run or a test. Only a new order changes a hold or a level, or adds to what's owed.
 - An order without the next number changes nothing, and is refused unless it repeats the latest. So none takes effect twice, or undoes a later one. A refused order changes nothing and uses no number.
-- A new order isn't confirmed unless it's in force for the zones that it names. It changes no other zone, opens none, and turns on nothing that's shut off.
+- A new order isn't confirmed unless it's in force for the zones that it names. It opens none, turns on nothing that's shut off, and changes no other zone, except that a `tap` may close some.
+- A new `tap` isn't confirmed unless its figure is in force, and only another `tap` changes that figure. It's never above the garden file's.
+- A `tap` closes only zones that wouldn't fit beside those that stay open. It calls off a test only if that's under way and doesn't fit.
 - A hold calls off its zone's test if that's under way, and leaves the verdict of one that's over.
 - A zone that's owed minutes waits for water like a thirsty one. Unless it's thirsty, no run begins that's longer than what's owed.
 - Each minute of a run that the meter agrees with pays one that's owed, and nothing else does. The rest is dropped just when the soil has no room for another minute's water.
 - After each minute, a zone that's under its level is thirsty, if its soil has room.
 
-It's only tested that a good order is accepted, and that a zone doesn't get thirsty above its level. So are the limit of 30 days, the refusals' wording, the `watered` alert, and what `orders` prints.
+It's only tested that a good order is accepted, and that a zone doesn't get thirsty above its level. So are which zones get the room when a `tap` has to close some, the limit of 30 days, the refusals' wording, the `watered` alert, and what `orders` prints.
 
 **Resets and saved data**
 - A burst zone stays off, and a shut main stays shut, until a `reset` command names it and its alert. No other command, and no passing of time, does that.
 - Such a reset isn't confirmed unless it was carried out. It opens the main, or leaves the zone waiting for a test, and resets nothing else.
 - No change replaces the garden, winds back its clock, forgets a zone's last run, or rewrites an alert. The latest 10,000 alerts are kept.
 
-The rules in state.stet, which cover the shut-offs, their alerts, the orders' numbers and that last line, are also checked before each save. The proofs trust Stet's store, and what survives a crash or a failing disk is only tested.
+The rules in state.stet, which cover the shut-offs, their alerts, the orders' numbers, the `tap` figure and that last line, are also checked before each save. The proofs trust Stet's store, and what survives a crash or a failing disk is only tested.
 
 **The token**
 - A datagram whose first word doesn't have the token's SHA-256 hash runs no command, touches no saved data and gets no reply.
