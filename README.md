@@ -63,17 +63,24 @@ garden.json is a sample. `tap_flow` and each zone's `flow` are in whole litres a
 - `plants`: grass, flowers, vegetables or shrubs, which sets the roots' depth and thirst
 
 ## What's proved
-These hold for every garden, and whatever the meter and the weather do, and whatever is ordered.
+These hold for every garden, whatever the meter and the weather do, and whatever is ordered. They share three gaps:
+
+- Reading a command's words and the garden file is only tested. So is what each reply says, including whether it's `ok` or `error`.
+- Working out a zone's moisture, its puddle and the room in its soil is only tested.
+- It isn't proved that a reset opens and closes no zone, or that it drops none of the minutes that are owed.
 
 **Watering**
 - The open zones never ask for more than the tap can supply, even just after it's turned down.
 - Every zone gets its full soak between runs, tests included, and no run is longer than `plan` says.
 - No run or test begins whose water would run off, counting any rain that's still on the ground. Rain that starts during a run can still cause a minute's runoff.
 - No zone is open outside the permitted hours, or while the main valve is shut.
-- While a zone that has soaked, isn't held and fits the tap by itself is waiting for water or a test, some zone is open, unless the hours, the rain, the meter or a shut main forbid it. Nothing else cuts a run short, except a hold on its zone, or a `tap` that leaves no room for it. After an order or a reset, the next zone opens no sooner than the next minute.
-- Zones take turns. One goes ahead of such a waiting zone that has gone longer without a turn only to be tested as a suspect, or with a run that ends no later than one under way. A zone whose run the hours cut short keeps its place, but not twice in a row.
+- A run is cut short only by the hours, the rain, a meter that disagrees, a hold on its zone, or a `tap` that leaves no room for it.
+- If a zone is ready as a minute begins, some zone is open, unless the hours, the rain, the meter or a shut main forbid it. A zone is ready if it wants water or a test, has soaked, isn't held, and fits the tap by itself.
+- After an order or a reset, the next zone opens no sooner than the next minute.
+- The ready zone that has gone longest without a turn is next. Another goes ahead only to be tested as a suspect, or with a run that ends no later than one under way.
+- A run that starts too late to finish within the hours doesn't count as a turn, even if something else ends it first. That can't happen twice in a row.
 
-Those are about each minute. It's only tested that they add up to a limit on how long a zone waits, and that no zone gets much more than twice the water of one like it. Reading the garden file, working out each zone's moisture and puddle, and what `plan` and `status` print are only tested too.
+Those are about each minute. It's only tested that they add up to a limit on how long a ready zone waits, and that no zone gets much more than twice the water of one like it. A zone that's too large for the `tap` figure waits without limit, for water or for a test.
 
 **Faults**
 - If the meter is over half a litre a minute out, every zone closes. The sound ones that were open become suspects, and no others do.
@@ -95,20 +102,20 @@ That the simulated pipes give such readings, and so that a broken zone is found 
 - Each minute of a run that the meter agrees with pays one that's owed, and nothing else does. The rest is dropped just when the soil has no room for another minute's water.
 - After each minute, a zone that's under its level is thirsty, if its soil has room.
 
-It's only tested that a good order is accepted, and that a zone doesn't get thirsty above its level. So are which zones get the room when a `tap` has to close some, the limit of 30 days, the refusals' wording, the `watered` alert, and what `orders` prints.
+It's only tested that a good order is accepted, and that a zone doesn't get thirsty above its level. So are which zones get the room when a `tap` has to close some, the limit of 30 days, and the `watered` alert.
 
 **Resets and saved data**
-- A burst zone stays off, and a shut main stays shut, until a `reset` command names it and its alert. No other command, and no passing of time, does that.
-- Such a reset isn't confirmed unless it was carried out. It opens the main, or leaves the zone waiting for a test, and resets nothing else.
+- A burst zone stays off, and a shut main stays shut, until a `reset` command names it and its alert. No other command, and no passing of time, turns either back on.
+- Such a reset isn't confirmed unless it was carried out. It opens the main, or makes the zone a suspect, and resets nothing else. It isn't proved that the zone then gets a new test: a blocked one that's reset in the minute after a failed retest is shut off again without one (bug 1 in REVIEWS.md).
 - No change replaces the garden, winds back its clock, forgets a zone's last run, or rewrites an alert. The latest 10,000 alerts are kept.
 
-The rules in state.stet, which cover the shut-offs, their alerts, the orders' numbers, the `tap` figure and that last line, are also checked before each save. The proofs trust Stet's store, and what survives a crash or a failing disk is only tested.
+Each save also checks the rules on shut-offs and their alerts, on the orders' numbers and the `tap` figure, and on keeping the garden, its clock and its history. The proofs trust Stet's store, and what survives a crash or a failing disk is only tested.
 
 **The token**
 - A datagram whose first word doesn't have the token's SHA-256 hash runs no command, touches no saved data and gets no reply.
-- The only other datagrams that are sent go to an address that sent `watch` with the token.
+- Apart from replies, datagrams go only to an address that sent `watch` with the token.
 
-That says nothing of timing. Reading the token's setting, accepting the right token and reading a command's words are only tested.
+That says nothing of timing. Reading the token's setting and accepting the right token are only tested.
 
 ## What's tested
 Generated gardens run through faults and orders under a referee, who also counts what's owed and limits every zone's wait, with hours as short as a minute. The real server runs on a simulated network and disk, with strangers, sitters who act at once, power losses, and a generated sitter who knows only what the alerts say. Each saved rule is broken on purpose. test/run.py runs the built server at its largest sizes.
