@@ -55,3 +55,43 @@ Each was tried, and could hurt a sitter.
 - Store files that were cut, flipped, deleted or reached through a link, and data from before `tap`. Each either opened whole or was refused.
 - Garden files that were cut, doubled, or had a repeated key or a zone called `auto`.
 - 64 zones for 30 days (under 0.2 s, with or without `tap`), 63 of 64 zones blocked, and 13,000 alerts.
+
+## 2027-01-09, a second review, at 1eee21f
+Two more bugs, both seen in the built server. Bugs 1 and 2 are still open. Each input starts on new data, with `--seed 1` and `--speed 0`.
+
+### Bug 3: in short hours, blocked zones make the sound ones wilt while the tap is nearly idle
+The garden has `tap_flow` 36, hours 05:00 to 05:30, and six zones `a` to `f`, each grass on flat loam, with area 30 and flow 6. All six fit the tap at once.
+
+    pipe b blocked
+    pipe d blocked
+    skip 12 05:15
+    status
+    skip 13 19:59
+    status
+
+**Right:** the four sound zones stay moist. Rule 4 says that the others go on being watered, however many are burst or blocked, and its one limit doesn't apply, since nothing is suspected or reset after day 3. The two retests need four minutes of the thirty. With `burst` for `blocked`, with no faults, or with `b` and `d` held from day 4, all four are watering at the first `status`, and are at 37% or more at the second.
+
+**Seen:** the first `status` has `asking 6 of 36 L/min`. Only `c` is watered that night, and `a`, `e` and `f` are `waiting`. At the second, those three are at 0% and `c` is at 6%. All four have been reported dry since day 11, and it happens again on days 41 and 42, and on day 57.
+
+One blocked zone can be enough. In the sample garden with hours 22:00 to 23:00, `pipe roses blocked` makes the bank wilt on day 13, which it doesn't with sound roses. With hours of two or eight hours, no sound zone in the sample garden wilted after day 5.
+
+NOTES.md does say that no new run starts once a test is due, so the owner may prefer to make this a second limit on rule 4. Nothing tells the sitter that holding the blocked zones helps.
+
+### Bug 4 (minor): with a token that isn't UTF-8, the server starts and never answers
+Start it with `GARDEN_TOKEN=$'gartenschl\xfcssel-42'`, which is 18 bytes of Latin-1, and send that token with `t orders`.
+
+**Right:** it answers, since NOTES.md allows any 16 to 256 bytes with no spaces. Or else it refuses to start, as for other tokens that a request couldn't carry.
+
+**Seen:** it prints `listening`, and doesn't reply, whether the token is sent in Latin-1 or in UTF-8. It also starts with a token of just four `\xff` bytes. No other token that was tried got in.
+
+### Gaps for the owner to decide
+- **In short hours, a fault that shows as they begin is also named the next night.** NOTES.md says that only of one that shows as they end. In bug 3's garden, `pipe b burst` gives `mismatch a b` at day 2 05:02. The others then run until 05:30, so neither is tested, and the sound `a` loses its night.
+- **A burst and a blockage that begin in the same minute can hide each other for a run.** The garden has `tap_flow` 23, hours 22:00 to 06:00, and grass on flat loam: `a` with area 60 and flow 15, and `b` with area 40 and flow 8. Send `skip 1 22:05`, `pipe a blocked`, `pipe b burst`, `water a 20 1` and `skip 2 06:00`. The blocked zone gets `watered a: 20 of 20 min`, and its moisture is overstated. Both faults are named by 23:03.
+
+### Tried, with nothing found
+- Rule 12: 120 random gardens, with 1,200 commands each, gave the same replies as the builds from before `tap` and from before orders.
+- Data from those two builds and from the first that recorded its saved types, upgraded after a kill or a stop, about half of it during a run or a test. The seeds included 0 and both extremes.
+- A disk that refuses writes and then recovers. The clock stood still, and nothing unsaved was confirmed, shown or sent.
+- 40,000 saves of 64 zones, with the data and the memory each staying near 6 MB or less, and 200 skips of 30 days sent at once.
+- A watch for its whole five minutes, beside 50 watchers whose sockets had closed.
+- Tokens with accents and odd spaces, IPv6, a port in use, odd `--data` paths, a piped garden file, and one with a byte order mark or CRLF.
