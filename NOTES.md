@@ -1,8 +1,7 @@
 # Notes
 
 ## Open questions
-- **Which zones close if `tap` goes under what the open ones ask for?** The ticket doesn't say, but rules 1 and 10 mean that some have to, at once. It's taken that they're gone through in the garden file's order, and each stays open if it fits beside those that stayed before it.
-- **What becomes of a zone that needs more than the `tap` figure by itself?** The order is accepted, and by rule 1 the zone is neither watered nor tested until the figure goes up. So if it's a suspect, the verdict that rule 6 promises waits too, as under a hold, but with no limit of 30 days. Nothing new tells the sitter: `status` shows it waiting, and it can be reported dry.
+None.
 
 ## Rules that must always hold
 1. The open zones never ask for more than the tap can supply, which is my `tap` figure while one is in force.
@@ -16,18 +15,17 @@
 9. No order takes effect twice, or undoes a later one.
 10. No order overloads the tap, cuts a soak, waters outside the hours, or turns on what's shut off.
 11. The `tap` figure that I set stays in force until I change it, even through a restart.
-12. A garden that's never given a `tap` order behaves as it did before there was one.
 
 ## Other rules
 - A zone is thirsty once its soil is under 40 to 60% full, by its plants, and is then watered until it's full. `keep` replaces that level from the next minute.
 - A run is as long as it can be without runoff or overfilling the soil, and at most 30 minutes. A soak is at least 10. A zone that would run off within a minute, or that needs more than the garden file's tap, is refused at startup.
 - A new garden starts at 00:00 on day 1, with a soak for every zone.
 - The zone whose last turn ended longest ago goes first, however dry the others are. Another goes ahead only with a run that ends no later than the last of those under way. At most one zone opens in a minute.
-- A run or a test is a turn. But a zone whose run is cut short by the end of the hours keeps its place in line, though not twice in a row.
+- A run or a test is a turn. But a run that starts too late to finish within the hours keeps its zone's place in line, even if `tap` or a hold ends it first, though not twice in a row.
 - Rain stops runs and tests from the end of its first minute until it's over. A zone then goes on soaking until its puddle is gone.
 - The meter may be 0.5 L/min out while zones are open. With all of them closed, any flow is a leak.
 - Water from a minute that the meter disagreed with isn't added to any zone's moisture.
-- A test lasts a minute. Once one is due, no new run starts until it's done. A zone that's suspected or reset is tested ahead of everything else. A test waits for the hours and for its soak, so a fault that shows as the hours end is named the next night.
+- A test lasts a minute. Once one is due, no new run starts until it's done. A zone that's suspected or reset is tested ahead of everything else. Its test waits for the hours, for its soak, and for runs that began while it soaked. So if the hours are short, or a fault shows as they end, the verdict can come the next night.
 - A zone that's reset is tested alone before it's watered again. Resetting what isn't shut off does nothing, and succeeds, whatever alert it names.
 - A blocked zone isn't watered until it passes a test. It's due for another 12 hours after its last, once the zones that have gone longer without a turn have had theirs. There's no new alert if it's still blocked.
 - A stuck valve is reported as a leak in the main, since closing zones can't tell the two apart.
@@ -38,8 +36,8 @@
 - A burst or blocked zone refuses `water`, except for 0.
 - A hold closes an open zone at once, and its soak starts then. A test that it interrupts has no verdict, and is redone later: a suspect's once it has soaked and its hold is over, and a blocked zone's after 12 hours. One whose minute is over keeps its verdict.
 - A held zone, even a suspect, keeps nobody waiting. It can still be reset or reported dry, and a leak still shuts the main.
-- A zone that `tap` closes has had its turn, and its soak and any test go as if a hold had closed it. If the open zones fit the new figure, none closes.
-- A zone that needs more than the `tap` figure, even a suspect, keeps nobody waiting, and keeps its place in line. It can still be reset or given orders.
+- Under a lower `tap`, the zones earlier in the garden file get the room: each open zone stays open if it fits beside those that stayed before it. For one that closes, its turn, its soak and any test go as if a hold had closed it.
+- A zone that needs more than the `tap` figure is neither watered nor tested, so its verdict waits too. Even as a suspect it keeps nobody waiting, and it keeps its place in line. It can still be reset, given orders or reported dry.
 - `tap` changes only what the controller asks for. `plan`, the check of the garden file at startup, and the simulated pipes and meter go by the file's figure.
 - An order with the wrong number is refused for that, ahead of any other reason. A refused order changes nothing and uses no number. One that's malformed or out of range isn't a command.
 - The latest 10,000 alerts are kept, and 1,000 sitters can watch at once. A restart ends every watch. `alerts` and `watch` refuse a number that hasn't been reached.
