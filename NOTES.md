@@ -9,7 +9,7 @@ None.
 3. No zone is open outside the permitted hours.
 4. A zone that's found to be burst stays off until I reset it, even through a restart, and the other zones go on being watered, however many are burst or blocked. The one limit is that suspects go first, so repeated resets can use up very short hours.
 5. Flow with every zone closed shuts the main valve, and it stays shut until I reset it.
-6. When a zone bursts or blocks, I'm told which one, with the number that its reset needs, and a sound zone isn't blamed. The one limit is that one failed test is enough, so a leak in just that minute blames a sound zone.
+6. When a zone bursts or blocks, I'm told which one, with the number that its reset needs, and a sound zone isn't blamed. There are two limits. One failed test is enough, so a leak in just that minute blames a sound zone. And two faults can cancel at the meter, with no warning: a blocked zone can pass its test while the main leaks, or be counted as watered while a burst one runs beside it.
 7. Nobody without the token can see or change my garden.
 8. A held zone never opens, for a run or a test, until its hold ends or I change it, even through a restart.
 9. No order takes effect twice, or undoes a later one.

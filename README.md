@@ -51,8 +51,9 @@ If the open zones ask for more than a new `tap` figure, those that don't fit clo
 
 An alert is a `mismatch`, `burst`, `blocked`, `passed`, `leak`, `dry`, `reset` or `watered`. The last says that a `water` order is paid or the soil is full, as in `watered lawn: 12 of 20 min`.
 
-## Two limits
+## Limits
 - One failed test is enough, so a leak in just that minute blames a sound zone.
+- Two faults can cancel at the meter, and nothing warns of it. A blocked zone can pass its test if the main leaks in that minute, or be reported as watered while a burst one runs beside it.
 - Suspects go first, so repeated resets can use up very short hours.
 
 ## The garden file
