@@ -13,7 +13,9 @@ const token = "0123456789abcdef"
 
 fn with_server(scenario: fn()) { with_server_at("0", scenario) }
 
-fn with_server_at(speed: Str, scenario: fn()) {
+fn with_server_at(speed: Str, scenario: fn()) { with_garden(garden_file, speed, scenario) }
+
+fn with_garden(garden: Str, speed: Str, scenario: fn()) {
   scenarios.run(
     main,
     settings: [
@@ -25,7 +27,7 @@ fn with_server_at(speed: Str, scenario: fn()) {
       "--speed",
       speed,
     ],
-    files: [("garden.json", garden_file)],
+    files: [("garden.json", garden)],
     scenario,
   )
 }
@@ -866,6 +868,73 @@ test "a test keeps its verdict if it fits the new figure, or its minute is over"
     expect ask("tap {flow} 1") == "t ok\n"
     _ = ask("skip 1 22:37")
     expect ask("alerts 1").starts_with("t ok\n2 day 1 22:37 burst roses")
+  })
+}
+
+// ## Sound zones beside blocked ones
+
+// Returns a garden file with a lawn for each letter, and each lawn takes 6 L/min.
+fn lawns(letters: Str, area: Int, tap_flow: Int, from: Str, until: Str) -> Text {
+  site = `"soil": "loam", "slope": "flat", "plants": "grass", "flow": 6`
+  zones = letters.char_list().map(name => "\{ \"name\": \"{name}\", \"area\": {area}, {site} }")
+  hours = "\{ \"from\": \"{from}\", \"until\": \"{until}\" }"
+  "\{ \"tap_flow\": {tap_flow}, \"hours\": {hours}, \"zones\": [{zones.join(", ")}] }"
+}
+
+// Skips to this time, and returns what each alert on the way says, as in "dry lawn".
+fn events_until(time: Str) -> List<Text> {
+  seen = every_alert().size
+  expect ask("skip {time}") == "t ok\nday {time}\n"
+  every_alert()[seen..].map(line => line.cut_text(": ").0.words().list()[4..].join(" "))
+}
+
+fn every_alert() -> List<Text> {
+  var alerts = List<Text>()
+  loop {
+    reply = ask("alerts {alerts.size}")
+    for line in reply.lines()[1..] {
+      if not line.starts_with("more after") { alerts.push(line) }
+    }
+
+    if not reply.contains("more after") { return alerts }
+  }
+}
+
+fn with_two_of_six_lawns_blocked(scenario: fn()) {
+  with_garden(lawns("abcdef", 30, 36, "05:00", "05:30"), "0", () => {
+    for command in ["pipe b blocked", "pipe d blocked", "skip 4 00:00"] { _ = ask(command) }
+
+    scenario()
+  })
+}
+
+test "in half-hour hours, two blocked zones don't make the sound ones wilt" {
+  with_two_of_six_lawns_blocked(() => {
+    events = events_until("30 00:00") + events_until("60 00:00")
+    expect events.filter(event => event is "dry a" | "dry c" | "dry e" | "dry f") == []
+  })
+}
+
+test "in half-hour hours, a blocked zone comes back by itself" {
+  with_two_of_six_lawns_blocked(() => {
+    for command in ["skip 14 00:00", "pipe b sound"] { _ = ask(command) }
+
+    expect events_until("18 00:00").has("passed b")
+  })
+}
+
+test "in one-hour hours, only the roses wilt, whether they're blocked or burst" {
+  with_garden(garden_file.replace("06:00", "23:00"), "0", () => {
+    _ = ask("pipe roses {each("blocked", "burst")}")
+    expect events_until("30 00:00").filter(event => event.starts_with("dry")) == ["dry roses"]
+  })
+}
+
+test "a blocked zone comes back by itself where the tap is busy all day" {
+  with_garden(lawns("abcd", 2000, 12, "00:00", "00:00"), "0", () => {
+    for command in ["pipe b blocked", "skip 4 00:00", "pipe b sound"] { _ = ask(command) }
+
+    expect events_until("5 00:00").has("passed b")
   })
 }
 
