@@ -10,7 +10,7 @@ import ./meter { Fault, Reading }
 import ./orders { Level, MinutesOwed }
 import ./plan { Flow, Hours, Plan }
 import ./refusal { Refusal }
-import ./schedule { has_waited_longest, is_waiting }
+import ./schedule { has_waited_longest, is_waiting, wants_water }
 import ./weather { Weather }
 import ./zone { TopUp, Zone, demand }
 
@@ -133,6 +133,29 @@ spec fn has_same_health(before: [Zone], after: [Zone]) -> Bool {
 
 spec fn is_busy_if_wanted(zones: [Zone], supply: Int, now: Minute) -> Bool {
   not are_closed(zones, now) or every zone in zones { not is_waiting(zone, supply, now) }
+}
+
+// If no zone has opened, each that's ready for water is waiting for a suspect, or for room at the
+// tap. It can be waiting for a blocked zone only if the hours never end.
+spec fn holds_up_no_run(
+  before: [Zone],
+  after: [Zone],
+  hours: Hours,
+  supply: Int,
+  now: Minute,
+) -> Bool {
+  (any at, zone in after { zone.run_ends > before[at].run_ends }) or every zone in after {
+    if wants_water(zone, supply, now) {
+      any other in after {
+        is_waiting(other, supply, now) and match other.health {
+          :suspect => true
+          :sound => other.place() <= zone.place() and demand(after, now) + other.plan.flow > supply
+          :blocked(_) => other.place() <= zone.place() and hours.from == hours.until
+          :burst(_) => false
+        }
+      }
+    }
+  }
 }
 
 // Only a suspect may hold up a zone that has gone longer without a turn. Any other goes ahead of it
@@ -284,6 +307,14 @@ pub fn Controller.tick(edit self, reading: Reading, weather: Weather, edit alert
       and is_permitted(@hours, @now) {
     (every at, zone in old @zones { @zones[at].run_ends >= zone.run_ends })
       and (@main_valve is :shut(_) or is_busy_if_wanted(@zones, @ordered_flow else @tap_flow, @now))
+  }
+
+  // Nor is part of it left idle for a blocked zone's sake.
+  claim if meter_agrees(reading, old @zones, old @now)
+      and weather.rain == 0
+      and is_permitted(@hours, @now)
+      and @main_valve is :open {
+    holds_up_no_run(old @zones, @zones, @hours, @ordered_flow else @tap_flow, @now)
   }
 
   // No run or test begins whose water would run off.
@@ -577,6 +608,7 @@ fn Controller.open_next(edit self) {
   }
 
   claim is_busy_if_wanted(@zones, @ordered_flow else @tap_flow, @now)
+  claim holds_up_no_run(old @zones, @zones, @hours, @ordered_flow else @tap_flow, @now)
   claim takes_turns(old @zones, @zones, @ordered_flow else @tap_flow, @now)
 
   if schedule.next_test(@zones, @supply(), @now) is some(at) {

@@ -406,6 +406,31 @@ test "the other zones stay moist for a month while one is burst and one is block
   expect zones[burst].health is :burst(_) and zones[blocked].health is :blocked(_)
 }
 
+// Returns lawns of one kind, which each take 6 L/min.
+fn lawns(area: plan.Area) -> List<ZonePlan> {
+  List.filled_by(zone_count, at => {
+    ZonePlan { name: "z{at}", soil: :loam, slope: :flat, plants: :grass, area, flow: 6 }
+  })
+}
+
+test "no sound lawn wilts beside one or two blocked ones, wherever short hours end" {
+  hours = Hours { from: 5 * 60, until: 5 * 60 + each(30, 31, 33, 35, 45, 60) }
+  first = each(0..zone_count)
+  second = each(first..zone_count)
+  var garden = Garden.new(Plan { tap_flow: 30, hours, zones: lawns(30) }, 1), alerts = Alerts.new()
+  for at in [first, second] { garden.plumbing.pipes[at] = :blocked }
+
+  // Naming the faults takes the first few nights.
+  for _ in 0..5 * minutes_per_day { garden.pass_minute(edit alerts) }
+
+  seen = alerts.latest
+  for _ in 0..25 * minutes_per_day { garden.pass_minute(edit alerts) }
+
+  for (_, alert) in alerts.after(seen, 100) {
+    if alert.event is :dry(name) { expect name == "z{first}" or name == "z{second}" }
+  }
+}
+
 test "a burst and a blockage that would cancel out are both found" {
   // Together they draw 20 + 3 L/min, which is just what they ask for.
   lawn = ZonePlan { name: "a", soil: :loam, slope: :flat, plants: :grass, area: 16, flow: 8 }

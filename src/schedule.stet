@@ -20,7 +20,7 @@ pub spec fn is_waiting(zone: Zone, supply: Int, now: Int) -> Bool {
     }
 }
 
-spec fn wants_water(zone: Zone, supply: Int, now: Int) -> Bool {
+pub spec fn wants_water(zone: Zone, supply: Int, now: Int) -> Bool {
   zone.health is :sound and is_waiting(zone, supply, now)
 }
 
