@@ -7,7 +7,7 @@ None.
 1. The open zones never ask for more than the tap can supply, which is my `tap` figure while one is in force.
 2. Every zone gets its full soak between runs, and a test counts as a run.
 3. No zone is open outside the permitted hours.
-4. A zone that's found to be burst stays off until I reset it, even through a restart, and the other zones go on being watered, however many are burst or blocked. The one limit is that suspects go first, so repeated resets can use up very short hours.
+4. A zone that's found to be burst stays off until I reset it, even through a restart, and the other zones go on being watered, however many are burst or blocked. A blocked zone costs them little more than the minutes of its retests, and its retest is never put off for ever. The one exception is that suspects go first, so repeated resets can use up very short hours.
 5. Flow with every zone closed shuts the main valve, and it stays shut until I reset it.
 6. When a zone bursts or blocks, I'm told which one, with the number that its reset needs, and a sound zone isn't blamed. There are two limits. One failed test is enough, so a leak in just that minute blames a sound zone. And two faults can cancel at the meter, with no warning: a blocked zone can pass its test while the main leaks, or be counted as watered while a burst one runs beside it.
 7. Nobody without the token can see or change my garden.
@@ -25,9 +25,10 @@ None.
 - Rain stops runs and tests from the end of its first minute until it's over. A zone then goes on soaking until its puddle is gone.
 - The meter may be 0.5 L/min out while zones are open. With all of them closed, any flow is a leak.
 - Water from a minute that the meter disagreed with isn't added to any zone's moisture.
-- A test lasts a minute. Once one is due, no new run starts until it's done. A zone that's suspected or reset is tested ahead of everything else. Its test waits for the hours, for its soak, and for runs that began while it soaked. So if the hours are short, or a fault shows as they end, the verdict can come the next night.
+- A test lasts a minute, with every other zone closed. A zone that's suspected or reset is tested ahead of everything else, and once it's ready no new run starts. Its test waits for the hours, for its soak, and for runs that began while it soaked. So if the hours are short, or a fault shows as they end, the verdict can come the next night.
 - A zone that's reset is tested alone before it's watered again. Resetting what isn't shut off does nothing, and succeeds, whatever alert it names.
 - A blocked zone isn't watered until it passes a test. It's due for another 12 hours after its last, once the zones that have gone longer without a turn have had theirs. There's no new alert if it's still blocked.
+- Runs don't wait for a blocked zone's retest, unless the hours last all day. The zone keeps its place, and is retested when it's first in line with every zone closed, as they are when the hours begin. In all-day hours, no new run starts once it's first in line.
 - A stuck valve is reported as a leak in the main, since closing zones can't tell the two apart.
 - A zone under 15% moist is reported as dry, and not again until it has recovered to its plants' level, whatever `keep` says.
 - A zone that's owed minutes wants water even if it isn't thirsty, and takes its ordinary turn. Unless it's thirsty, no run begins that's longer than what's owed. A `water` order never shortens a run under way.

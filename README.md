@@ -55,6 +55,8 @@ An alert is a `mismatch`, `burst`, `blocked`, `passed`, `leak`, `dry`, `reset` o
 - One failed test is enough, so a leak in just that minute blames a sound zone.
 - Two faults can cancel at the meter, and nothing warns of it. A blocked zone can pass its test if the main leaks in that minute, or be reported as watered while a burst one runs beside it.
 - Suspects go first, so repeated resets can use up very short hours.
+- Each retest of a blocked zone takes the whole tap for two minutes, at most once in 12 hours. The others still get their turns, but in hours that are barely long enough, or with many zones blocked, that can make them wilt. If the hours last all day, the tap is also left to clear for each retest, which takes up to 30 minutes. Holding a blocked zone puts its retests off.
+- Unless the hours last all day, a retest waits until it's first in line with no run under way, so a mended zone can take a few nights to come back by itself. A reset gets it tested sooner.
 
 ## The garden file
 garden.json is a sample. `tap_flow` and each zone's `flow` are in whole litres a minute, up to 1,000, and `area` is in square metres, up to 10,000. The `hours` may pass midnight, and last all day if both times are the same. There can be 64 zones, each with:
@@ -78,10 +80,12 @@ These hold for every garden, whatever the meter and the weather do, and whatever
 - A run is cut short only by the hours, the rain, a meter that disagrees, a hold on its zone, or a `tap` that leaves no room for it.
 - If a zone is ready as a minute begins, some zone is open, unless the hours, the rain, the meter or a shut main forbid it. A zone is ready if it wants water or a test, has soaked, isn't held, and fits the tap by itself.
 - After an order or a reset, the next zone opens no sooner than the next minute.
-- The ready zone that has gone longest without a turn is next. Another goes ahead only to be tested as a suspect, or with a run that ends no later than one under way.
+- The ready zone that has gone longest without a turn is next. Another goes ahead only to be tested as a suspect, or with a run that ends no later than one under way. Unless the hours last all day, a blocked zone's place counts only while no run is under way.
+- While a suspect is ready, no other zone opens.
+- If watering is allowed in a minute and no zone opens, each that's ready for water is waiting for a suspect, or for room at the tap for itself or a sound zone ahead of it. Only in all-day hours can it be waiting for a blocked zone's retest to begin.
 - A run that starts too late to finish within the hours doesn't count as a turn, even if something else ends it first. That can't happen twice in a row.
 
-Those are about each minute. It's only tested that they add up to a limit on how long a ready zone waits, and that no zone gets much more than twice the water of one like it. A zone that's too large for the `tap` figure waits without limit, for water or for a test.
+Those are about each minute. It's only tested that they add up to a limit on how long a ready zone waits, for water or a retest, that sound zones stay moist beside blocked ones, and that no zone gets much more than twice the water of one like it. A zone that's too large for the `tap` figure waits without limit, for water or for a test.
 
 **Faults**
 - If the meter is over half a litre a minute out, every zone closes. The sound ones that were open become suspects, and no others do.

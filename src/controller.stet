@@ -159,12 +159,27 @@ spec fn holds_up_no_run(
 }
 
 // Only a suspect may hold up a zone that has gone longer without a turn. Any other goes ahead of it
-// only with a run that ends no later than one that was under way.
-spec fn takes_turns(before: [Zone], after: [Zone], supply: Int, now: Minute) -> Bool {
+// only with a run that ends no later than one that was under way. But in hours that end, a blocked
+// zone's place counts only when the tap is clear.
+spec fn takes_turns(before: [Zone], after: [Zone], hours: Hours, supply: Int, now: Minute) -> Bool {
   before.size == after.size and every at, zone in after {
     if zone.run_ends > before[at].run_ends and zone.health is not :suspect {
       has_waited_longest(before[at].place(), after, supply, now)
-        or any other in before { zone.run_ends <= other.run_ends }
+        or (any other in before { zone.run_ends <= other.run_ends })
+        or (hours.from != hours.until and not are_closed(before, now) and every other in after {
+          if is_waiting(other, supply, now) and other.health is not :blocked(_) {
+            before[at].place() <= other.place()
+          }
+        })
+    }
+  }
+}
+
+// While a suspect is ready for its test, no other zone opens.
+spec fn puts_suspects_first(before: [Zone], after: [Zone], supply: Int, now: Minute) -> Bool {
+  if any zone in after { zone.health is :suspect and is_waiting(zone, supply, now) } {
+    every at, zone in after {
+      if zone.run_ends > before[at].run_ends { zone.health is :suspect }
     }
   }
 }
@@ -327,7 +342,8 @@ pub fn Controller.tick(edit self, reading: Reading, weather: Weather, edit alert
   }
 
   claim every at, zone in old @zones { runs_as_owed(zone, @zones[at], @now) }
-  claim takes_turns(old @zones, @zones, @ordered_flow else @tap_flow, @now)
+  claim takes_turns(old @zones, @zones, @hours, @ordered_flow else @tap_flow, @now)
+  claim puts_suspects_first(old @zones, @zones, @ordered_flow else @tap_flow, @now)
   claim every at, zone in old @zones { moves_back(zone, @zones[at], @hours, @now) }
   claim every zone in @zones { zone.has_right_thirst() }
 
@@ -609,11 +625,16 @@ fn Controller.open_next(edit self) {
 
   claim is_busy_if_wanted(@zones, @ordered_flow else @tap_flow, @now)
   claim holds_up_no_run(old @zones, @zones, @hours, @ordered_flow else @tap_flow, @now)
-  claim takes_turns(old @zones, @zones, @ordered_flow else @tap_flow, @now)
+  claim takes_turns(old @zones, @zones, @hours, @ordered_flow else @tap_flow, @now)
+  claim puts_suspects_first(old @zones, @zones, @ordered_flow else @tap_flow, @now)
 
-  if schedule.next_test(@zones, @supply(), @now) is some(at) {
+  // A test needs a clear tap. Waiting for one could waste most of a short night, so runs go on past
+  // a blocked zone's retest, which gets its chance when the hours next begin, if not before.
+  is_clear = demand(@zones, @now) == 0
+  if schedule.next_test(@zones, @supply(), @now) is some(at)
+      and (is_clear or @zones[at].health is :suspect or @hours.last_all_day()) {
     // The runs that are under way finish first.
-    if demand(@zones, @now) == 0 {
+    if is_clear {
       @zones[at].open(@now + 1, will_be_cut_short: false)
       @stage = :testing(at)
     }

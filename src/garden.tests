@@ -174,9 +174,14 @@ fn Referee.check_waits(edit self) {
 
   longest_wait = 3 * @records.size * min(30, @permitted_minutes())
   controller = @garden.controller
+  is_mid_run = @records.any(record => record.last_open == controller.now and record.run_so_far > 1)
+  do_hours_end = @permitted_minutes() < minutes_per_day
   for at, edit record in @records {
     zone = controller.zones[at]
     is_waiting = zone.plan.flow <= @supply and wants_the_tap(zone, record, controller.now)
+
+    // In hours that end, a retest may wait for as long as the runs overlap.
+    if is_waiting and zone.health is :blocked(_) and is_mid_run and do_hours_end { continue }
     record.minutes_waited = if is_waiting { record.minutes_waited + 1 } else { 0 }
     expect record.minutes_waited <= longest_wait
   }
@@ -426,9 +431,26 @@ test "no sound lawn wilts beside one or two blocked ones, wherever short hours e
   seen = alerts.latest
   for _ in 0..25 * minutes_per_day { garden.pass_minute(edit alerts) }
 
-  for (_, alert) in alerts.after(seen, 100) {
-    if alert.event is :dry(name) { expect name == "z{first}" or name == "z{second}" }
+  events = alerts.after(seen, 100).map(((_, alert)) => alert.event)
+  for at, pipe in garden.plumbing.pipes {
+    if pipe is :sound { expect not events.has(:dry("z{at}")) }
   }
+}
+
+// These lawns are too large ever to be full. The four sound ones each have a turn between two
+// retests, which takes several nights if the hours are short. In very long ones, a retest that
+// falls due just after they begin waits for them to begin again.
+test "a blocked zone comes back by itself, however busy the tap is" {
+  (length, days) = each((30, 4), (60, 2), (480, 1), (minutes_per_day - 1, 2), (minutes_per_day, 1))
+  hours = Hours { from: 5 * 60, until: (5 * 60 + length) % minutes_per_day }
+  var referee = Referee.new(Plan { tap_flow: 6 * each(2..=4), hours, zones: lawns(2000) }, 1)
+  referee.break_pipes([none, :blocked])
+  referee.pass_minutes(each(6..=8) * minutes_per_day)
+  expect referee.garden.controller.zones[1].health is :blocked(_)
+
+  referee.garden.plumbing.pipes[1] = :sound
+  referee.pass_minutes(days * minutes_per_day)
+  expect referee.garden.controller.zones[1].health is :sound
 }
 
 test "a burst and a blockage that would cancel out are both found" {

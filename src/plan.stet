@@ -52,9 +52,11 @@ pub fn Hours.permit(self, time: TimeOfDay) -> Bool {
   if @from < @until { @from <= time < @until } else { time >= @from or time < @until }
 }
 
+pub fn Hours.last_all_day(self) -> Bool { @from == @until }
+
 // How many of these minutes come before the hours end, counting from a time that's in the hours.
 pub fn Hours.room_for(self, start: TimeOfDay, minutes: Int) -> Int {
-  if @from == @until { return minutes }
+  if @last_all_day() { return minutes }
   min(minutes, (@until - start).floor_mod(calendar.minutes_per_day))
 }
 

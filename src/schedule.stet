@@ -48,6 +48,10 @@ pub fn next_test(zones: [Zone], supply: Flow, now: Minute) -> Size? {
     }
   }
 
+  claim if any zone in zones { zone.health is :suspect and is_waiting(zone, supply, now) } {
+    result is some(at) and zones[at].health is :suspect
+  }
+
   suspect = zones.find_where(zone => zone.health is :suspect and zone.is_due_for_test(supply, now))
   if suspect is not none { return suspect }
   if not zones.any(zone => zone.is_due_for_test(supply, now)) { return none }
@@ -80,10 +84,14 @@ pub fn next_run(zones: [Zone], supply: Flow, now: Minute) -> Run? {
     }
   }
 
-  // Nothing opens only if no zone wants water, or one that does has no room.
+  // Nothing opens only if no zone wants water, or the first that does has no room.
   claim if result is none and any zone in zones { wants_water(zone, supply, now) } {
-    any zone in zones {
-      wants_water(zone, supply, now) and demand(zones, now) + zone.plan.flow > supply
+    any first in zones {
+      wants_water(first, supply, now)
+        and demand(zones, now) + first.plan.flow > supply
+        and every zone in zones {
+          if wants_water(zone, supply, now) { first.place() <= zone.place() }
+        }
     }
   }
 
