@@ -938,6 +938,46 @@ test "a blocked zone comes back by itself where the tap is busy all day" {
   })
 }
 
+// ## A reset just after a failed retest
+
+// Blocks the lawn, which is alert 2, and stops just as its first retest has failed with this pipe.
+fn fail_retest(pipe: Str) {
+  for command in ["pipe lawn blocked", "skip 2 22:22", "pipe lawn {pipe}", "skip 2 22:23"] {
+    _ = ask(command)
+  }
+}
+
+test "a zone that's mended and reset just after a failed retest soaks, and passes a new test" {
+  with_server(() => {
+    fail_retest(each("blocked", "burst"))
+    for command in ["pipe lawn sound", "reset lawn 2", "skip 4 00:00"] { _ = ask(command) }
+
+    expect ask("alerts 2")
+      == "t ok\n3 day 2 22:23 reset lawn\n4 day 2 22:59 passed lawn: back in service\n"
+  })
+}
+
+test "if it wasn't mended, the new test shuts it off, even if the reset is repeated" {
+  with_server(() => {
+    fail_retest("blocked")
+    for command in ["reset lawn 2", "skip 2 22:59", "reset lawn 2", "skip 4 00:00"] {
+      expect ask(command).starts_with("t ok\n")
+    }
+
+    expect ask("alerts 3").starts_with("t ok\n4 day 2 23:00 blocked lawn")
+  })
+}
+
+test "a leak in the minute after that reset still shuts the main" {
+  with_server(() => {
+    fail_retest("blocked")
+    for command in ["pipe lawn sound", "reset lawn 2", "pipe main leaking"] { _ = ask(command) }
+
+    expect zone_at("4 00:00", "lawn").ends_with("waiting for a test")
+    expect ask("alerts 3").starts_with("t ok\n4 day 2 22:24 leak main")
+  })
+}
+
 // ## A sitter who knows only what the alerts say
 
 type SampleZone = lawn | roses | beans
