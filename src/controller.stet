@@ -90,6 +90,12 @@ pub type Controller {
   claim every pub method except [tick, hold, set_tap] { @stage == old @stage }
   claim every pub method except [tick, reset_zone] { has_same_health(old @zones, @zones) }
 
+  // A failed test never outlasts a change to its zone's health, such as a reset. A zone is blamed
+  // only on a failed test, so it's never shut off on a reading from before that change.
+  claim every pub method {
+    if @stage is :confirming(test) { @zones[test.zone].health == (old @zones)[test.zone].health }
+  }
+
   // Only an order changes a hold or a level, or adds to what's owed.
   claim every method except [water, hold, keep] {
     every at, zone in old @zones { @zones[at].keeps_orders_of(zone) }
