@@ -1,7 +1,7 @@
 # Notes
 
 ## Open questions
-None.
+- **Does a `reset` of a zone that's only a suspect count as a reset, for rule 12?** It's taken that it doesn't. Such a command has always done nothing, and a repeated datagram could otherwise put off a verdict. So a suspect that's mended in the minute after its failed test is still shut off, and needs a reset with that alert's number.
 
 ## Rules that must always hold
 1. The open zones never ask for more than the tap can supply, which is my `tap` figure while one is in force.
@@ -15,6 +15,7 @@ None.
 9. No order takes effect twice, or undoes a later one.
 10. No order overloads the tap, cuts a soak, waters outside the hours, or turns on what's shut off.
 11. The `tap` figure that I set stays in force until I change it, even through a restart.
+12. A zone that I've reset is never shut off on a reading from before the reset.
 
 ## Other rules
 - A zone is thirsty once its soil is under 40 to 60% full, by its plants, and is then watered until it's full. `keep` replaces that level from the next minute.
@@ -26,7 +27,7 @@ None.
 - The meter may be 0.5 L/min out while zones are open. With all of them closed, any flow is a leak.
 - Water from a minute that the meter disagreed with isn't added to any zone's moisture.
 - A test lasts a minute, with every other zone closed. A zone that's suspected or reset is tested ahead of everything else, and once it's ready no new run starts. Its test waits for the hours, for its soak, and for runs that began while it soaked. So if the hours are short, or a fault shows as they end, the verdict can come the next night.
-- A zone that's reset is tested alone before it's watered again. Resetting what isn't shut off does nothing, and succeeds, whatever alert it names.
+- A zone that's reset is tested alone before it's watered again. Only a test that ends after the reset counts, so one that has just failed is dropped, and redone after a soak. A leak in that minute still shuts the main. Resetting what isn't shut off does nothing, and succeeds, whatever alert it names.
 - A blocked zone isn't watered until it passes a test. It's due for another 12 hours after its last, once the zones that have gone longer without a turn have had theirs. There's no new alert if it's still blocked.
 - Runs don't wait for a blocked zone's retest, unless the hours last all day. The zone keeps its place, and is retested when it's first in line with every zone closed, as they are when the hours begin. In all-day hours, no new run starts once it's first in line.
 - A stuck valve is reported as a leak in the main, since closing zones can't tell the two apart.

@@ -89,7 +89,7 @@ Those are about each minute. It's only tested that they add up to a limit on how
 
 **Faults**
 - If the meter is over half a litre a minute out, every zone closes. The sound ones that were open become suspects, and no others do.
-- A zone is called burst or blocked when, and only when, the meter was out in that direction during its test alone, and then stood still with every zone closed.
+- A zone is called burst or blocked when, and only when, the meter was out in that direction during its test alone, and then stood still with every zone closed, unless it was reset in between.
 - A suspect, blocked or reset zone goes back to work when, and only when, it's open alone and the meter agrees.
 - Flow with every zone closed shuts the main valve, and nothing else does.
 - Each of those changes raises an alert that names the zone or the main, and a shut-off's alert has the number that its reset needs. No alert calls a zone burst or blocked, or the main leaking, unless it's shut off under that number.
@@ -111,7 +111,8 @@ It's only tested that a good order is accepted, and that a zone doesn't get thir
 
 **Resets and saved data**
 - A burst zone stays off, and a shut main stays shut, until a `reset` command names it and its alert. No other command, and no passing of time, turns either back on.
-- Such a reset isn't confirmed unless it was carried out. It opens the main, or makes the zone a suspect, and resets nothing else. It isn't proved that the zone then gets a new test: a blocked one that's reset in the minute after a failed retest is shut off again without one (bug 1 in REVIEWS.md).
+- Such a reset isn't confirmed unless it was carried out. It opens the main, or makes the zone a suspect, and resets nothing else.
+- A zone that's been reset is shut off again only by a test that ends after the reset. No other zone's test is affected.
 - No change replaces the garden, winds back its clock, forgets a zone's last run, or rewrites an alert. The latest 10,000 alerts are kept.
 
 Each save also checks the rules on shut-offs and their alerts, on the orders' numbers and the `tap` figure, and on keeping the garden, its clock and its history. The proofs trust Stet's store, and what survives a crash or a failing disk is only tested.

@@ -84,10 +84,10 @@ pub type Controller {
     if old @main_valve is :shut(_) { @main_valve == old @main_valve }
   }
 
-  // Only a tick can pass or fail a test, though an order can call one off. Only a tick or a reset
-  // changes a zone's health.
+  // Only a tick can pass or fail a test, though an order or a reset can call one off. Only a tick
+  // or a reset changes a zone's health.
   claim every pub method except [tick] { @now == old @now }
-  claim every pub method except [tick, hold, set_tap] { @stage == old @stage }
+  claim every pub method except [tick, reset_zone, hold, set_tap] { @stage == old @stage }
   claim every pub method except [tick, reset_zone] { has_same_health(old @zones, @zones) }
 
   // A failed test never outlasts a change to its zone's health, such as a reset. A zone is blamed
@@ -450,6 +450,15 @@ pub fn Controller.reset_zone(edit self, at: Size, answered: AlertNumber, edit al
       == if other == at and zone.shut_off_by() == answered { :suspect } else { zone.health }
   }
 
+  // The zone's own failed test is dropped. One that's under way ends after the reset, so it counts.
+  claim if (old @zones)[at].shut_off_by() == answered
+      and old @stage is :confirming(test)
+      and test.zone == at {
+    @stage is :watering
+  } else {
+    @stage == old @stage
+  }
+
   claim fails == ((old @zones)[at].shut_off_by() is some(current) and current != answered)
   claim alerts.follows(old alerts)
   claim if (old @zones)[at].shut_off_by() == answered {
@@ -460,6 +469,7 @@ pub fn Controller.reset_zone(edit self, at: Size, answered: AlertNumber, edit al
   (:burst(current) | :blocked(current)) = zone.health else return
   if answered != current { fail Refusal.wrong_alert(current) }
   zone.health = :suspect
+  if @stage is :confirming(test) and test.zone == at { @stage = :watering }
   _ = alerts.raise(@now, :reset(zone.plan.name))
 }
 
