@@ -39,7 +39,7 @@
 - A hold closes an open zone at once, and its soak starts then. A test that it interrupts has no verdict, and is redone later: a suspect's once it has soaked and its hold is over, and a blocked zone's after 12 hours. One whose minute is over keeps its verdict.
 - A held zone, even a suspect, keeps nobody waiting. It can still be reset or reported dry, and a leak still shuts the main.
 - Under a lower `tap`, the zones earlier in the garden file get the room: each open zone stays open if it fits beside those that stayed before it. For one that closes, its turn, its soak and any test go as if a hold had closed it.
-- A zone that needs more than the `tap` figure is neither watered nor tested, so its verdict waits too. Even as a suspect it keeps nobody waiting, and it keeps its place in line. It can still be reset, given orders or reported dry.
+- A zone that needs more than the `tap` figure is neither watered nor tested, so its verdict waits too. Even as a suspect it keeps nobody waiting, and it keeps its place in line. It can still be reset, given orders or reported dry. `status` says what it needs, even if it's idle or shut off, but no alert does.
 - `tap` changes only what the controller asks for. `plan`, the check of the garden file at startup, and the simulated pipes and meter go by the file's figure.
 - An order with the wrong number is refused for that, ahead of any other reason. A refused order changes nothing and uses no number. One that's malformed or out of range isn't a command.
 - The latest 10,000 alerts are kept, and 1,000 sitters can watch at once. A restart ends every watch. `alerts` and `watch` refuse a number that hasn't been reached.

@@ -47,7 +47,7 @@ A request is one datagram of up to 512 bytes, `TOKEN TAG COMMAND`. The reply beg
 
 `water`, `hold`, `keep` and `tap` are orders. An order's N has to be one more than the garden's latest, which starts at 0. A repeat of the latest order answers `ok` and changes nothing, and any other with the wrong N gets `the latest order is M`. Orders and their number survive a restart.
 
-If the open zones ask for more than a new `tap` figure, those that don't fit close at once, and the ones that come first in the garden file get the room. A zone that needs more than the figure by itself is neither watered nor tested until the figure goes up, and the others carry on without it.
+If the open zones ask for more than a new `tap` figure, those that don't fit close at once, and the ones that come first in the garden file get the room. A zone that needs more than the figure by itself is neither watered nor tested until the figure goes up, and the others carry on without it. Meanwhile its line in `status` gives its flow, after whatever it's doing, as in `lawn: 36% moist, waiting, needs 14 L/min, held`.
 
 An alert is a `mismatch`, `burst`, `blocked`, `passed`, `leak`, `dry`, `reset` or `watered`. The last says that a `water` order is paid or the soil is full, as in `watered lawn: 12 of 20 min`.
 

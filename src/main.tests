@@ -816,8 +816,8 @@ test "the open zones that don't fit a new figure close at once, and then soak" {
     (24, 24, "watering for 15 min", "watering for 2 min"),
     (23, 14, "watering for 15 min", "soaking for 29 min"),
     (14, 14, "watering for 15 min", "soaking for 29 min"),
-    (13, 10, "soaking for 35 min", "watering for 2 min"),
-    (9, 0, "soaking for 35 min", "soaking for 29 min"),
+    (13, 10, "soaking for 35 min, needs 14 L/min", "watering for 2 min"),
+    (9, 0, "soaking for 35 min, needs 14 L/min", "soaking for 29 min, needs 10 L/min"),
   )
   with_server(() => {
     _ = ask("skip 1 22:05")
@@ -833,7 +833,7 @@ test "the open zones that don't fit a new figure close at once, and then soak" {
 test "a zone that needs more than the figure waits for it to go up, and the others are watered" {
   with_server(() => {
     expect ask("tap 13 1") == "t ok\n" and ask("water lawn 5 2") == "t ok\n"
-    expect zone_at("3 22:00", "lawn").ends_with("waiting")
+    expect zone_at("3 22:00", "lawn").ends_with("waiting, needs 14 L/min")
     expect ask("alerts 0") == "t ok\n1 day 3 07:46 dry lawn: under 15% moist, and wilting\n"
     expect ask("orders") == "t ok\nlatest order 2\ntap 13 L/min\nlawn: owed 5 min\n"
 
@@ -850,13 +850,13 @@ test "a test that no longer fits is called off, and is redone when the figure go
     expect ask("tap 5 1") == "t ok\n" and ask("keep hedge 90 2") == "t ok\n"
     expect ask("status").contains("asking 0 of 5 L/min")
     expect zone_at("1 23:59", "hedge").contains("watering")
-    expect zone_at("2 02:00", "roses").ends_with("waiting for a test")
+    expect zone_at("2 02:00", "roses").ends_with("waiting for a test, needs 6 L/min")
     expect ask("alerts 1") == "t ok\n"
 
     expect ask("tap 6 3") == "t ok\n"
     _ = ask("skip 2 03:00")
     expect ask("alerts 1").contains("burst roses")
-    expect zone_at("2 03:00", "lawn").ends_with("waiting for a test")
+    expect zone_at("2 03:00", "lawn").ends_with("waiting for a test, needs 14 L/min")
   })
 }
 
@@ -868,6 +868,36 @@ test "a test keeps its verdict if it fits the new figure, or its minute is over"
     expect ask("tap {flow} 1") == "t ok\n"
     _ = ask("skip 1 22:37")
     expect ask("alerts 1").starts_with("t ok\n2 day 1 22:37 burst roses")
+  })
+}
+
+test "status says what a zone needs, for just as long as that's more than the figure" {
+  with_server(() => {
+    for command in ["tap 8 1", "hold lawn 2 00:00 2"] { _ = ask(command) }
+
+    expect zone_at("1 22:05", "lawn") == "lawn: 36% moist, waiting, needs 14 L/min, held"
+    expect zone_at("1 22:05", "bank") == "bank: 38% moist, waiting, needs 10 L/min"
+    expect zone_at("1 22:05", "beans") == "beans: 36% moist, waiting"
+    expect ask("tap auto 3") == "t ok\n" and not ask("status").contains("needs")
+
+    expect ask("tap 3 4") == "t ok\n" and ask("status").count("needs") == 5
+    expect zone_at("1 22:05", "hedge") == "hedge: 41% moist, idle, needs 4 L/min"
+    expect ask("alerts 0") == "t ok\n"
+  })
+}
+
+test "status says what a suspect or a burst zone needs too, and the verdict waits for it" {
+  with_server(() => {
+    for command in ["pipe lawn burst", "skip 1 22:05", "tap 13 1"] { _ = ask(command) }
+
+    expect zone_at("2 12:00", "lawn") == "lawn: 28% moist, waiting for a test, needs 14 L/min"
+    expect ask("tap 14 2") == "t ok\n"
+    expect zone_at("2 12:00", "lawn") == "lawn: 28% moist, waiting for a test"
+
+    _ = ask("skip 3 00:00")
+    expect ask("alerts 1").starts_with("t ok\n2 day 2 22:02 burst lawn")
+    expect ask("tap 13 3") == "t ok\n"
+    expect zone_at("3 00:00", "lawn").ends_with("burst, off until reset (alert 2), needs 14 L/min")
   })
 }
 

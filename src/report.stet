@@ -38,8 +38,9 @@ pub fn status_lines(garden: Garden) -> List<Text> {
   for zone in controller.zones {
     moisture = zone.ground.moisture(zone.plan)
     doing = activity(zone, controller.hours, controller.now)
+    needs = if zone.plan.flow > controller.supply() { ", needs {zone.plan.flow} L/min" } else { "" }
     held = if zone.is_held(controller.now) { ", held" } else { "" }
-    lines.push("{zone.plan.name}: {moisture}% moist, {doing}{held}")
+    lines.push("{zone.plan.name}: {moisture}% moist, {doing}{needs}{held}")
   }
 
   lines

@@ -10,6 +10,7 @@ import time
 TOKEN = "0123456789abcdef"
 ADDRESS = ("127.0.0.1", int(os.environ["PORT"]))
 NAMES = [f"zone-with-a-long-name-{at:02}" for at in range(64)]
+FLOWS = [*range(1, 64), 1000]
 tags = itertools.count()
 
 
@@ -84,8 +85,11 @@ def check_lowest_tap(sitter):
     assert int(ask(sitter, "status")[2].split()[1]) > 1
     for number, flow in enumerate([1000, 100, 1, 30], number + 1):
         assert ask(sitter, f"tap {flow} {number}") == ["ok"]
-        _, asked, _, supply, *_ = ask(sitter, "status")[2].split()
+        status = ask(sitter, "status")
+        _, asked, _, supply, *_ = status[2].split()
         assert int(asked) <= int(supply) == flow
+        needs = [line.split(", needs ")[1] for line in status if ", needs " in line]
+        assert needs == [f"{needed} L/min" for needed in FLOWS if needed > flow]
 
     began = time.monotonic()
     assert ask(sitter, "skip 91 12:00") == ["ok", "day 91 12:00"]
@@ -135,10 +139,10 @@ def main():
         ["sand", "loam", "clay"],
     )
     zones = [
-        dict(name=name, plants=plants, slope=slope, soil=soil, flow=1 + at, area=3 + 3 * at)
+        dict(name=name, plants=plants, slope=slope, soil=soil, flow=FLOWS[at], area=3 + 3 * at)
         for at, (name, (plants, slope, soil)) in enumerate(zip(NAMES, itertools.cycle(sites)))
     ]
-    zones[-1].update(flow=1000, area=10_000)
+    zones[-1].update(area=10_000)
     hours = {"from": "00:00", "until": "00:00"}
     with open("largest.json", "w") as file:
         json.dump(dict(tap_flow=1000, hours=hours, zones=zones), file)
