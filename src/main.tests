@@ -97,6 +97,20 @@ test "it won't start with a token that could be guessed, or couldn't be sent" {
   })
 }
 
+// A program gets its settings with any bytes that aren't UTF-8 escaped.
+fn restart_with_token(bytes: [u8]) { start(["GARDEN_TOKEN={system.decode_file_name(bytes)}"]) }
+
+test "it starts with a token in UTF-8, and not with the same one in Latin-1" {
+  with_server(() => {
+    restart_with_token("gartenschlüssel-42")
+    expect send("sitter", "gartenschlüssel-42 t orders") == "t ok\nlatest order 0\n"
+
+    since = checkpoint()
+    restart_with_token(concat(["gartenschl", [0xfc], "ssel-42"]))
+    expect since.exit_codes() == [0, 2] and since.was_logged("GARDEN_TOKEN: must be UTF-8")
+  })
+}
+
 test "status shows the weather, the tap and each zone" {
   with_server(() => {
     expect ask("skip 1 22:10") == "t ok\nday 1 22:10\n"

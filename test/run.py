@@ -14,10 +14,14 @@ FLOWS = [*range(1, 64), 1000]
 tags = itertools.count()
 
 
+def command_line(speed):
+    options = ["--listen", "%s:%d" % ADDRESS, "--garden", "largest.json", "--speed", str(speed)]
+    return [os.environ["PROGRAM"], *options]
+
+
 def start(speed):
     server = subprocess.Popen(
-        [os.environ["PROGRAM"], "--listen", "%s:%d" % ADDRESS]
-        + ["--garden", "largest.json", "--speed", str(speed)],
+        command_line(speed),
         env={**os.environ, "GARDEN_TOKEN": TOKEN},
         stdout=subprocess.PIPE,
     )
@@ -48,6 +52,18 @@ def ask(client, command):
 
 def shut_off_zones(status):
     return [line.split(":")[0] for line in status if "burst" in line or "blocked" in line]
+
+
+def check_tokens_that_are_not_utf8():
+    for token in ["gartenschlüssel-42".encode("latin-1"), b"\xff" * 4]:
+        refused = subprocess.run(
+            command_line(speed=0),
+            env={**os.environb, b"GARDEN_TOKEN": token},
+            capture_output=True,
+            timeout=20,
+        )
+        assert refused.returncode == 2 and not os.path.exists("data")
+        assert b"GARDEN_TOKEN" in refused.stderr and b"UTF-8" in refused.stderr
 
 
 def check_largest_garden(sitter):
@@ -147,6 +163,7 @@ def main():
     with open("largest.json", "w") as file:
         json.dump(dict(tap_flow=1000, hours=hours, zones=zones), file)
 
+    check_tokens_that_are_not_utf8()
     server = start(speed=0)
     try:
         sitter = connect()
