@@ -111,6 +111,32 @@ test "it starts with a token in UTF-8, and not with the same one in Latin-1" {
   })
 }
 
+// A setting escapes the private character too, although it's valid UTF-8.
+table TokenPart     | bytes: [u8]         | can_be_sent: Bool {
+  letter            | "a"                 | true
+  sixty_letters     | "abcdef".repeat(10) | true
+  umlaut            | "ü"                 | true
+  no_break_space    | "\u{a0}"            | true
+  vertical_tab      | "\u{b}"             | true
+  private_character | "\u{10fefc}"        | true
+  form_feed         | "\u{c}"             | false
+  latin_1           | [0xfc]              | false
+  half_a_character  | [0xc3]              | false
+}
+
+test "whatever the token, it either answers to it or won't start" (parts: List<TokenPart>) {
+  bytes = parts.flat_map(part => copy part.bytes)
+  with_server(() => {
+    since = checkpoint()
+    restart_with_token(bytes)
+    if parts.all(part => part.can_be_sent) and 16 <= bytes.size <= 256 {
+      expect send("sitter", concat([bytes, " t orders"])) == "t ok\nlatest order 0\n"
+    } else {
+      expect since.exit_codes() == [0, 2] and since.was_logged("GARDEN_TOKEN")
+    }
+  })
+}
+
 test "status shows the weather, the tap and each zone" {
   with_server(() => {
     expect ask("skip 1 22:10") == "t ok\nday 1 22:10\n"
