@@ -16,6 +16,7 @@
 10. No order overloads the tap, cuts a soak, waters outside the hours, or turns on what's shut off.
 11. The `tap` figure that I set stays in force until I change it, even through a restart.
 12. A zone that I've reset is never shut off on a reading from before the reset.
+13. The server never starts with a token that no request could carry.
 
 ## Other rules
 - A zone is thirsty once its soil is under 40 to 60% full, by its plants, and is then watered until it's full. `keep` replaces that level from the next minute.
@@ -44,5 +45,5 @@
 - An order with the wrong number is refused for that, ahead of any other reason. A refused order changes nothing and uses no number. One that's malformed or out of range isn't a command.
 - The latest 10,000 alerts are kept, and 1,000 sitters can watch at once. A restart ends every watch. `alerts` and `watch` refuse a number that hasn't been reached.
 - An alert is sent, and a command confirmed, only once it's saved. Simulated time stands still while the server is down or can't save.
-- The token is 16 to 256 bytes with no spaces, and whoever has it may use every command.
+- The token is 16 to 256 bytes of UTF-8 with no spaces, and whoever has it may use every command.
 - The server won't start on data that was saved for another garden file, even if only the hours differ, and `--seed` only applies to new data. Data from before there were orders opens with none, and data from before `tap` with no `tap` in force.

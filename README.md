@@ -27,7 +27,7 @@ The last reply is:
 `--speed` is the simulated minutes in a second (1 by default), and `--seed` chooses the weather. The simulation is saved in `--data` (./data by default), and carries on from there after a restart. One server plays one garden.
 
 ## Commands
-A request is one datagram of up to 512 bytes, `TOKEN TAG COMMAND`. The reply begins `TAG ok` or `TAG error REASON`, where the tag is any word you like. If no reply comes, send the request again. A repeat does no harm, except that a late copy of a `pipe` can undo a later one. A datagram without the token gets no reply. The token isn't encrypted, so use a VPN to reach the server from elsewhere.
+A request is one datagram of up to 512 bytes, `TOKEN TAG COMMAND`. The reply begins `TAG ok` or `TAG error REASON`, where the tag is any word you like. If no reply comes, send the request again. A repeat does no harm, except that a late copy of a `pipe` can undo a later one. A datagram without the token gets no reply. The server won't start unless the token is 16 to 256 bytes of UTF-8, with no spaces. It isn't encrypted, so use a VPN to reach the server from elsewhere.
 
 | Command | What it does |
 |-|-|

@@ -55,8 +55,12 @@ data Options is cli.Cli {
 }
 
 fn read_token_hash() -> TokenHash {
-  token = settings.secret("GARDEN_TOKEN") else fail settings.invalid("GARDEN_TOKEN", "isn't set")
-  protocol.hash_token(token.expose())
+  secret = settings.secret("GARDEN_TOKEN") else fail settings.invalid("GARDEN_TOKEN", "isn't set")
+
+  // A setting's own text has escapes in it, which a request wouldn't.
+  bytes = secret.expose().exact_bytes()
+  token = bytes.utf8() else fail settings.invalid("GARDEN_TOKEN", "must be UTF-8")
+  protocol.hash_token(token)
     else fail settings.invalid("GARDEN_TOKEN", "must be 16 to 256 bytes, with no spaces")
 }
 
