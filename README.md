@@ -81,7 +81,7 @@ These hold for every garden, whatever the meter and the weather do, and whatever
 - If a zone is ready as a minute begins, some zone is open, unless the hours, the rain, the meter or a shut main forbid it. A zone is ready if it wants water or a test, has soaked, isn't held, and fits the tap by itself.
 - After an order or a reset, the next zone opens no sooner than the next minute.
 - The ready zone that has gone longest without a turn is next. Another goes ahead only to be tested as a suspect, or with a run that ends no later than one under way. Unless the hours last all day, a blocked zone's place counts only while no run is under way.
-- While a suspect is ready, no other zone opens.
+- While a suspect is ready, only a suspect opens.
 - If watering is allowed in a minute and no zone opens, each that's ready for water is waiting for a suspect, or for room at the tap for itself or a sound zone ahead of it. Only in all-day hours can it be waiting for a blocked zone's retest to begin.
 - A run that starts too late to finish within the hours doesn't count as a turn, even if something else ends it first. That can't happen twice in a row.
 

@@ -1,4 +1,5 @@
 # Reviews
+Bugs 1, 3 and 4 have since been fixed. The owner kept the behavior in bug 2, and NOTES.md now gives it as the rule.
 
 ## 2027-01-09, at 82e2a75
 Two bugs, both seen in the built server. Unless it says otherwise, each input starts on new data, with the sample garden, `--seed 1` and `--speed 0`.

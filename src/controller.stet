@@ -181,7 +181,7 @@ spec fn takes_turns(before: [Zone], after: [Zone], hours: Hours, supply: Int, no
   }
 }
 
-// While a suspect is ready for its test, no other zone opens.
+// While a suspect is ready for its test, only a suspect opens.
 spec fn puts_suspects_first(before: [Zone], after: [Zone], supply: Int, now: Minute) -> Bool {
   if any zone in after { zone.health is :suspect and is_waiting(zone, supply, now) } {
     every at, zone in after {
