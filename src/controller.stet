@@ -398,6 +398,7 @@ pub fn Controller.tick(edit self, reading: Reading, weather: Weather, edit alert
     :watering => if fault is not none { @suspect_open_zones(began, reading, edit alerts) }
   }
 
+  prove if fault is not none { are_closed(@zones, @now) }  // This shortens the proof too.
   if may_water and @main_valve is :open { @open_next() }
 }
 
