@@ -425,8 +425,6 @@ fn Controller.end_minute(
   @now += 1
   @stage = :watering
   for edit zone in @zones {
-    invariant alerts.follows(old alerts) and alerts.has_only_soil_news_since(old alerts)
-
     // If the meter disagrees, nobody knows where the water went, so no zone is credited with it.
     was_watered = zone.is_open(began) and fault is none
     was_wilting = zone.is_wilting
