@@ -57,6 +57,7 @@ An alert is a `mismatch`, `burst`, `blocked`, `passed`, `leak`, `dry`, `reset` o
 - Suspects go first, so repeated resets can use up very short hours.
 - Each retest of a blocked zone takes the whole tap for two minutes, at most once in 12 hours. The others still get their turns, but in hours that are barely long enough, or with many zones blocked, that can make them wilt. If the hours last all day, the tap is also left to clear for each retest, which takes up to 30 minutes. Holding a blocked zone puts its retests off.
 - Unless the hours last all day, a retest waits until it's first in line with no run under way, so a mended zone can take a few nights to come back by itself. A reset gets it tested sooner.
+- If the data folder is replaced while the server runs, the server doesn't notice. It goes on confirming orders, but they're lost at the next restart.
 
 ## The garden file
 garden.json is a sample. `tap_flow` and each zone's `flow` are in whole litres a minute, up to 1,000, and `area` is in square metres, up to 10,000. The `hours` may pass midnight, and last all day if both times are the same. There can be 64 zones, each with:
