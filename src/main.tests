@@ -194,6 +194,44 @@ test "it carries on where it was after a power loss, but not with another garden
   })
 }
 
+test "it won't start with a garden file whose hours have changed, until that's put back" {
+  with_server(() => {
+    since = checkpoint()
+    send_sigterm()
+    write_file("garden.json", garden_file.replace("06:00", "05:00"))
+    start([])
+    expect since.exit_codes() == [0, 2] and since.was_logged("another garden is saved there")
+
+    write_file("garden.json", garden_file)
+    start([])
+    expect ask("orders") == "t ok\nlatest order 0\n" and since.exit_codes() == [0, 2]
+  })
+}
+
+test "a saved garden keeps its weather, whatever seed it's restarted with" {
+  var unbroken = ""
+  with_server(() => {
+    for command in ["skip 1 22:10", "skip 5 12:00"] { _ = ask(command) }
+
+    unbroken = ask("status")
+  })
+
+  with_server(() => {
+    _ = ask("skip 1 22:10")
+    start(["--listen", "127.0.0.1:8090", "--garden", "garden.json", "--speed", "0", "--seed", "12"])
+    _ = ask("skip 5 12:00")
+    expect ask("status") == unbroken and unbroken.starts_with("t ok\nday 5 12:00, showers\n")
+  })
+}
+
+test "a second server won't start on data that's in use, and the first carries on" {
+  with_server(() => {
+    second = scenarios.run_command("--listen 127.0.0.1:8091 --garden garden.json --speed 0")
+    expect second.exit_code == 3
+    expect ask("orders") == "t ok\nlatest order 0\n"
+  })
+}
+
 // With this seed, the meter reads 0.1 L/min low at 22:10.
 test "a pipe can be broken and mended, and the meter shows it" {
   with_server(() => {
@@ -1046,6 +1084,66 @@ test "a leak in the minute after that reset still shuts the main" {
     expect zone_at("4 00:00", "lawn").ends_with("waiting for a test")
     expect ask("alerts 3").starts_with("t ok\n4 day 2 22:24 leak main")
   })
+}
+
+test "a reset of a zone that's only a suspect does nothing, even just after its failed test" {
+  with_server(() => {
+    burst_roses()
+    for command in ["skip 1 22:36", "pipe roses sound"] { _ = ask(command) }
+
+    expect ask("reset roses 1") == "t ok\n"
+    _ = ask("skip 1 23:00")
+    expect ask("alerts 0").lines()[1..].map(line => line.cut_text(": ").0) == [
+      "1 day 1 22:11 mismatch lawn roses",
+      "2 day 1 22:37 burst roses",
+      "3 day 1 22:47 passed lawn",
+    ]
+  })
+}
+
+test "a retest that's under way when its zone is reset still counts" {
+  with_server(() => {
+    for command in ["pipe lawn blocked", "skip 2 22:22", "pipe lawn sound", "reset lawn 2"] {
+      _ = ask(command)
+    }
+
+    expect zone_at("2 22:22", "lawn") == "lawn: 17% moist, being tested"
+    _ = ask("skip 2 23:00")
+    expect ask("alerts 2")
+      == "t ok\n3 day 2 22:22 reset lawn\n4 day 2 22:23 passed lawn: back in service\n"
+  })
+}
+
+test "a blocked zone's retest that tap calls off is redone the next night" {
+  with_server(() => {
+    for command in ["pipe lawn blocked", "skip 2 22:22", "pipe lawn sound"] { _ = ask(command) }
+
+    expect ask("tap 13 1") == "t ok\n" and ask("tap auto 2") == "t ok\n"
+    _ = ask("skip 4 00:00")
+    expect ask("alerts 2").lines()[1..].map(line => line.cut_text(": ").0)
+      == ["3 day 3 07:46 dry lawn", "4 day 3 22:24 passed lawn"]
+  })
+}
+
+test "a run that started too late for the hours keeps its zone's place, even if tap ends it" {
+  with_garden(
+    lawns("ab", 200, 10, "05:00", "06:00").replace(`"flow": 6`, `"flow": 10`),
+    "0",
+    () => {
+      for command in [
+        "hold main 2 05:10 1",
+        "skip 2 05:45",
+        "tap 9 2",
+        "skip 2 12:00",
+        "tap auto 3",
+      ] {
+        _ = ask(command)
+      }
+
+      expect zone_at("3 05:00", "a") == "a: 23% moist, waiting"
+      expect zone_at("3 05:00", "b") == "b: 18% moist, watering for 30 min"
+    },
+  )
 }
 
 // ## A sitter who knows only what the alerts say
