@@ -1,0 +1,111 @@
+// Opening the next zone, and what the claims ask of the order that the zones go in.
+part of controller
+
+// Only one zone opens in a minute. If a burst one and a blocked one opened together, their errors
+// could cancel out.
+fn Controller.open_next(edit self) {
+  proved require @stage is :watering and @main_valve is :open and is_permitted(@hours, @now)
+  proved require every zone in @zones { zone.has_right_thirst() }
+  proved require every zone in @zones {
+    if zone.top_up.owed > 0 { zone.ground.minutes_to_fill(zone.plan) > 0 }
+  }
+
+  claim @now == old @now and @stage is not :confirming(_)
+  claim every at, zone in old @zones {
+    @zones[at].run_ends >= zone.run_ends
+      and @zones[at]
+        == Zone { ..zone, run_ends: @zones[at].run_ends, kept_place: @zones[at].kept_place }
+      and moves_back(zone, @zones[at], @hours, @now)
+      and runs_as_owed(zone, @zones[at], @now)
+      and (@zones[at].run_ends == zone.run_ends or not would_run_off(@zones[at], @now))
+  }
+
+  claim is_busy_if_wanted(@zones, @ordered_flow else @tap_flow, @now)
+  claim holds_up_no_run(old @zones, @zones, @hours, @ordered_flow else @tap_flow, @now)
+  claim takes_turns(old @zones, @zones, @hours, @ordered_flow else @tap_flow, @now)
+  claim puts_suspects_first(old @zones, @zones, @ordered_flow else @tap_flow, @now)
+
+  // A test needs a clear tap. Waiting for one could waste most of a short night, so runs go on past
+  // a blocked zone's retest, which gets its chance when the hours next begin, if not before.
+  is_clear = demand(@zones, @now) == 0
+  if schedule.next_test(@zones, @supply(), @now) is some(at)
+      and (is_clear or @zones[at].health is :suspect or @hours.last_all_day()) {
+    // The runs that are under way finish first.
+    if is_clear {
+      @zones[at].open(@now + 1, will_be_cut_short: false)
+      @stage = :testing(at)
+    }
+  } else if schedule.next_run(@zones, @supply(), @now) is some(run) {
+    proof plan.shorter_run_fits(@zones[run.zone].plan, run.minutes)
+    will_be_cut_short = @hours.room_for(calendar.time_of(@now), run.minutes) < run.minutes
+    @zones[run.zone].open(@now + run.minutes, will_be_cut_short)
+  }
+}
+
+// ## Terms for claims
+
+spec fn is_busy_if_wanted(zones: [Zone], supply: Int, now: Minute) -> Bool {
+  not are_closed(zones, now) or every zone in zones { not is_waiting(zone, supply, now) }
+}
+
+// If no zone has opened, each that's ready for water is waiting for a suspect, or for room at the
+// tap. It can be waiting for a blocked zone only if the hours never end.
+spec fn holds_up_no_run(
+  before: [Zone],
+  after: [Zone],
+  hours: Hours,
+  supply: Int,
+  now: Minute,
+) -> Bool {
+  (any at, zone in after { zone.run_ends > before[at].run_ends }) or every zone in after {
+    if wants_water(zone, supply, now) {
+      any other in after {
+        is_waiting(other, supply, now) and match other.health {
+          :suspect => true
+          :sound => other.place() <= zone.place() and demand(after, now) + other.plan.flow > supply
+          :blocked(_) => other.place() <= zone.place() and hours.from == hours.until
+          :burst(_) => false
+        }
+      }
+    }
+  }
+}
+
+// Only a suspect may hold up a zone that has gone longer without a turn. Any other goes ahead of it
+// only with a run that ends no later than one that was under way. But in hours that end, a blocked
+// zone's place counts only when the tap is clear.
+spec fn takes_turns(before: [Zone], after: [Zone], hours: Hours, supply: Int, now: Minute) -> Bool {
+  before.size == after.size and every at, zone in after {
+    if zone.run_ends > before[at].run_ends and zone.health is not :suspect {
+      has_waited_longest(before[at].place(), after, supply, now)
+        or (any other in before { zone.run_ends <= other.run_ends })
+        or (hours.from != hours.until and not are_closed(before, now) and every other in after {
+          if is_waiting(other, supply, now) and other.health is not :blocked(_) {
+            before[at].place() <= other.place()
+          }
+        })
+    }
+  }
+}
+
+// While a suspect is ready for its test, only a suspect opens.
+spec fn puts_suspects_first(before: [Zone], after: [Zone], supply: Int, now: Minute) -> Bool {
+  if any zone in after { zone.health is :suspect and is_waiting(zone, supply, now) } {
+    every at, zone in after {
+      if zone.run_ends > before[at].run_ends { zone.health is :suspect }
+    }
+  }
+}
+
+// A run or a test sends its zone to the back of the line. One that the hours cut short leaves it
+// where it was, but never twice in a row.
+spec fn moves_back(before: Zone, after: Zone, hours: Hours, now: Int) -> Bool {
+  if after.run_ends <= before.run_ends {
+    return after.place() == (before.kept_place else after.run_ends)
+  }
+
+  minutes_left = (hours.until - now).floor_mod(24 * 60)
+  is_cut_short = hours.from != hours.until and after.run_ends - now > minutes_left
+  keeps_place = is_cut_short and before.kept_place is none
+  after.place() == if keeps_place { before.run_ends } else { after.run_ends }
+}
