@@ -90,7 +90,9 @@ pub type Controller {
   // or a reset changes a zone's health.
   claim every pub method except [tick] { @now == old @now }
   claim every pub method except [tick, reset_zone, hold, set_tap] { @stage == old @stage }
-  claim every pub method except [tick, reset_zone] { has_same_health(old @zones, @zones) }
+  claim every pub method except [tick, reset_zone] {
+    every at, zone in old @zones { @zones[at].health == zone.health }
+  }
 
   // A failed test never outlasts a change to its zone's health, such as a reset. A zone is blamed
   // only on a failed test, so it's never shut off on a reading from before that change.
@@ -122,123 +124,45 @@ pub fn Controller.supply(self) -> Flow { @ordered_flow else @tap_flow }
 
 // Ends the current minute, which had this reading and weather, and sets the valves for the next.
 pub fn Controller.tick(edit self, reading: Reading, weather: Weather, edit alerts: Alerts) {
-  claim @now == old @now + 1
+  spec did_meter_agree = meter_agrees(reading, old @zones, old @now)
+  spec is_watering_allowed =
+    did_meter_agree and weather.rain == 0 and is_permitted(old @hours, old @now + 1)
 
-  // Flow with every zone closed shuts the main valve, and nothing else does.
-  claim (@main_valve is :shut(_))
-    == (old @main_valve is :shut(_) or (reading > 0 and are_closed(old @zones, old @now)))
+  claim @now == old @now + 1 and @hours == old @hours
 
-  // If the meter is over half a litre out, every zone closes, and none that was open is trusted.
-  claim if not meter_agrees(reading, old @zones, old @now) {
-    are_closed(@zones, @now) and every at, zone in old @zones {
-      if zone.is_open(old @now) { @zones[at].health is not :sound }
-    }
-  }
-
-  // A zone goes back to work just when it was open alone, and the meter agreed.
-  claim every at, zone in old @zones {
-    if zone.health is not :sound {
-      (@zones[at].health is :sound)
-        == (is_alone(old @zones, at, old @now) and (reading - 1000 * zone.plan.flow).abs() <= 500)
-    }
-  }
-
-  // A zone is suspected only if it was sound, and was open when the meter was out.
-  claim every at, zone in old @zones {
-    if zone.health is not :suspect and @zones[at].health is :suspect {
-      zone.health is :sound
-        and zone.is_open(old @now)
-        and not meter_agrees(reading, old @zones, old @now)
-    }
-  }
-
-  // A test that the meter disagrees with fails.
-  claim every at, zone in old @zones {
-    if zone.is_open(old @now)
-        and zone.health is not :sound
-        and not meter_agrees(reading, old @zones, old @now) {
-      @stage is :confirming(test) and test.zone == at
-    }
-  }
-
-  // A test fails only if its zone was open alone, and the meter was out in that direction.
-  claim if @stage is :confirming(test) {
-    flow = 1000 * @zones[test.zone].plan.flow
-    is_alone(old @zones, test.zone, old @now)
-      and if test.fault is :burst { reading > flow + 500 } else { reading < flow - 500 }
-  }
-
-  // A zone is blamed only if it has just failed that test, and the meter then stood still.
-  claim every at, zone in @zones {
-    if zone.health != (old @zones)[at].health and zone.health is :burst(_) | :blocked(_) {
-      reading == 0
-        and old @stage is :confirming(test)
-        and test.zone == at
-        and (test.fault is :burst) == (zone.health is :burst(_))
-    }
-  }
-
-  // And then it always is.
-  claim if old @stage is :confirming(test) and reading == 0 {
-    health = @zones[test.zone].health
-    if test.fault is :burst { health is :burst(_) } else { health is :blocked(_) }
-  }
-
-  // Unless the meter, the rain or the hours stop it, no run is cut short, and the tap isn't left
-  // idle while a zone is waiting.
-  claim if meter_agrees(reading, old @zones, old @now)
-      and weather.rain == 0
-      and is_permitted(@hours, @now) {
-    (every at, zone in old @zones { @zones[at].run_ends >= zone.run_ends })
-      and (@main_valve is :shut(_) or is_busy_if_wanted(@zones, @ordered_flow else @tap_flow, @now))
-  }
-
-  // Nor is part of it left idle for a blocked zone's sake.
-  claim if meter_agrees(reading, old @zones, old @now)
-      and weather.rain == 0
-      and is_permitted(@hours, @now)
-      and @main_valve is :open {
-    holds_up_no_run(old @zones, @zones, @hours, @ordered_flow else @tap_flow, @now)
-  }
-
-  // No run or test begins whose water would run off.
-  claim every at, zone in @zones {
-    if zone.run_ends > (old @zones)[at].run_ends { not would_run_off(zone, @now) }
-  }
-
-  claim every at, zone in old @zones {
-    pays_rightly(zone, @zones[at], old @now, meter_agrees(reading, old @zones, old @now))
-  }
-
-  claim every at, zone in old @zones { runs_as_owed(zone, @zones[at], @now) }
-  claim takes_turns(old @zones, @zones, @hours, @ordered_flow else @tap_flow, @now)
-  claim puts_suspects_first(old @zones, @zones, @ordered_flow else @tap_flow, @now)
-  claim every at, zone in old @zones { moves_back(zone, @zones[at], @hours, @now) }
+  // Each run, in controller/watering.stet.
+  claim if is_watering_allowed { cuts_no_run_short(old @zones, @zones) }
+  claim begins_no_runoff(old @zones, @zones, @now)
   claim every zone in @zones { zone.has_right_thirst() }
 
-  // The sitter is told of every change to a zone's health or the main valve, by a new alert that
-  // names it. Whatever is shut off keeps that alert's number, which is what its reset needs.
-  claim every at, zone in @zones {
-    if zone.health != (old @zones)[at].health {
-      alerts.news(old alerts) is some(event) and reports_zone(event, alerts.latest, zone)
-    }
+  // Whose turn it is, in controller/turns.stet.
+  claim if is_watering_allowed and @main_valve is :open {
+    @is_busy_if_wanted() and @holds_up_no_run(old @zones)
   }
 
-  claim if @main_valve != old @main_valve {
-    alerts.news(old alerts) is some(:leak(_)) and @main_valve == :shut(alerts.latest)
-  }
+  claim @takes_turns(old @zones)
+  claim @puts_suspects_first(old @zones)
+  claim every at, zone in old @zones { moves_back(zone, @zones[at], @hours, @now) }
 
-  // No alert blames a zone or the main that it didn't shut off, and earlier ones are left alone.
-  claim every number in (old alerts.latest) + 1..=alerts.latest {
-    match alerts.event_at(number) {
-      some(:found(_, _, _, _)) => alerts.event_at(number) is some(event)
-        and any zone in @zones { reports_zone(event, number, zone) }
-      some(:leak(_)) => @main_valve is :shut(alert) and alert == number
-      else => true
-    }
-  }
+  // Finding faults, in controller/faults.stet.
+  claim @shuts_main_just_for_a_leak(old self, reading)
+  claim if not did_meter_agree { @distrusts_open_zones(old self) }
+  claim @suspects_only_with_cause(old self, did_meter_agree)
+  claim @passes_just_good_tests(old self, reading)
+  claim if not did_meter_agree { @fails_bad_tests(old self) }
+  claim @fails_only_with_cause(old self, reading)
+  claim @blames_confirmed_faults(old self, reading)
+  claim @blames_only_with_cause(old self, reading)
 
+  // Reporting them, in controller/faults.stet.
+  claim @reports_health(old self, alerts.news(old alerts), alerts.latest)
+  claim @reports_main(old self, alerts.news(old alerts), alerts.latest)
+  claim @raises_no_false_alarm(alerts, old alerts.latest)
   claim alerts.follows(old alerts)
+
+  // What's owed, in controller/orders.stet.
+  claim every at, zone in old @zones { pays_rightly(zone, @zones[at], old @now, did_meter_agree) }
+  claim every at, zone in old @zones { runs_as_owed(zone, @zones[at], @now) }
 
   began = @now
   asked = demand(@zones, began)
@@ -304,14 +228,14 @@ fn Controller.end_minute(
 // ## Terms for claims
 // Each part has more, for its own rules.
 
+// The flow that the open zones have to fit. It's `supply` said again, so that a slip there can't
+// change the claims too.
+spec fn Controller.flow_limit(self) -> Int { @ordered_flow else @tap_flow }
+
 spec fn are_closed(zones: [Zone], now: Minute) -> Bool {
   every zone in zones { not zone.is_open(now) }
 }
 
 spec fn is_alone(zones: [Zone], at: Int, now: Minute) -> Bool {
   every other, zone in zones { zone.is_open(now) == (other == at) }
-}
-
-spec fn has_same_health(before: [Zone], after: [Zone]) -> Bool {
-  before.size == after.size and every at, zone in before { after[at].health == zone.health }
 }

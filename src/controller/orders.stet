@@ -102,5 +102,5 @@ spec fn runs_as_owed(before: Zone, after: Zone, now: Int) -> Bool {
 pub spec fn Controller.has_crowded_out(self, at: Int, before: Zone) -> Bool {
   before.is_open(@now)
     and @zones[at] == Zone { ..before, run_ends: @now }
-    and demand(@zones, @now) + before.plan.flow > (@ordered_flow else @tap_flow)
+    and demand(@zones, @now) + before.plan.flow > @flow_limit()
 }

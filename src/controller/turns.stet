@@ -20,10 +20,10 @@ fn Controller.open_next(edit self) {
       and (@zones[at].run_ends == zone.run_ends or not would_run_off(@zones[at], @now))
   }
 
-  claim is_busy_if_wanted(@zones, @ordered_flow else @tap_flow, @now)
-  claim holds_up_no_run(old @zones, @zones, @hours, @ordered_flow else @tap_flow, @now)
-  claim takes_turns(old @zones, @zones, @hours, @ordered_flow else @tap_flow, @now)
-  claim puts_suspects_first(old @zones, @zones, @ordered_flow else @tap_flow, @now)
+  claim @is_busy_if_wanted()
+  claim @holds_up_no_run(old @zones)
+  claim @takes_turns(old @zones)
+  claim @puts_suspects_first(old @zones)
 
   // A test needs a clear tap. Waiting for one could waste most of a short night, so runs go on past
   // a blocked zone's retest, which gets its chance when the hours next begin, if not before.
@@ -43,27 +43,25 @@ fn Controller.open_next(edit self) {
 }
 
 // ## Terms for claims
+// `before` is the zones as they were before this minute's valves were set.
 
-spec fn is_busy_if_wanted(zones: [Zone], supply: Int, now: Minute) -> Bool {
-  not are_closed(zones, now) or every zone in zones { not is_waiting(zone, supply, now) }
+// The tap isn't left idle while a zone is waiting, for water or for a test.
+spec fn Controller.is_busy_if_wanted(self) -> Bool {
+  not are_closed(@zones, @now) or every zone in @zones { not is_waiting(zone, @flow_limit(), @now) }
 }
 
 // If no zone has opened, each that's ready for water is waiting for a suspect, or for room at the
 // tap. It can be waiting for a blocked zone only if the hours never end.
-spec fn holds_up_no_run(
-  before: [Zone],
-  after: [Zone],
-  hours: Hours,
-  supply: Int,
-  now: Minute,
-) -> Bool {
-  (any at, zone in after { zone.run_ends > before[at].run_ends }) or every zone in after {
-    if wants_water(zone, supply, now) {
-      any other in after {
-        is_waiting(other, supply, now) and match other.health {
+spec fn Controller.holds_up_no_run(self, before: [Zone]) -> Bool {
+  supply = @flow_limit()
+  (any at, zone in @zones { zone.run_ends > before[at].run_ends }) or every zone in @zones {
+    if wants_water(zone, supply, @now) {
+      any other in @zones {
+        is_waiting(other, supply, @now) and match other.health {
           :suspect => true
-          :sound => other.place() <= zone.place() and demand(after, now) + other.plan.flow > supply
-          :blocked(_) => other.place() <= zone.place() and hours.from == hours.until
+          :sound =>
+            other.place() <= zone.place() and demand(@zones, @now) + other.plan.flow > supply
+          :blocked(_) => other.place() <= zone.place() and @hours.from == @hours.until
           :burst(_) => false
         }
       }
@@ -71,27 +69,40 @@ spec fn holds_up_no_run(
   }
 }
 
-// Only a suspect may hold up a zone that has gone longer without a turn. Any other goes ahead of it
-// only with a run that ends no later than one that was under way. But in hours that end, a blocked
-// zone's place counts only when the tap is clear.
-spec fn takes_turns(before: [Zone], after: [Zone], hours: Hours, supply: Int, now: Minute) -> Bool {
-  before.size == after.size and every at, zone in after {
+// Only a suspect may hold up a zone that has gone longer without a turn.
+spec fn Controller.takes_turns(self, before: [Zone]) -> Bool {
+  before.size == @zones.size and every at, zone in @zones {
     if zone.run_ends > before[at].run_ends and zone.health is not :suspect {
-      has_waited_longest(before[at].place(), after, supply, now)
-        or (any other in before { zone.run_ends <= other.run_ends })
-        or (hours.from != hours.until and not are_closed(before, now) and every other in after {
-          if is_waiting(other, supply, now) and other.health is not :blocked(_) {
-            before[at].place() <= other.place()
-          }
-        })
+      @is_first_in_line(before[at].place(), before) or ends_within_a_run(zone, before)
     }
   }
 }
 
+// Whether no waiting zone has a place that counts ahead of this one.
+spec fn Controller.is_first_in_line(self, place: Int, before: [Zone]) -> Bool {
+  every other in @zones {
+    if is_waiting(other, @flow_limit(), @now) and @counts_place_of(other, before) {
+      place <= other.place()
+    }
+  }
+}
+
+// In hours that end, a blocked zone's place counts only when the tap is clear.
+spec fn Controller.counts_place_of(self, zone: Zone, before: [Zone]) -> Bool {
+  zone.health is not :blocked(_) or @hours.from == @hours.until or are_closed(before, @now)
+}
+
+// Whether the zone's run ends no later than one that was under way, so that it holds nobody up.
+spec fn ends_within_a_run(zone: Zone, before: [Zone]) -> Bool {
+  any other in before { zone.run_ends <= other.run_ends }
+}
+
 // While a suspect is ready for its test, only a suspect opens.
-spec fn puts_suspects_first(before: [Zone], after: [Zone], supply: Int, now: Minute) -> Bool {
-  if any zone in after { zone.health is :suspect and is_waiting(zone, supply, now) } {
-    every at, zone in after {
+spec fn Controller.puts_suspects_first(self, before: [Zone]) -> Bool {
+  if any zone in @zones {
+    zone.health is :suspect and is_waiting(zone, @flow_limit(), @now)
+  } {
+    every at, zone in @zones {
       if zone.run_ends > before[at].run_ends { zone.health is :suspect }
     }
   }

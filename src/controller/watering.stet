@@ -1,4 +1,4 @@
-// What the claims ask of each run: its hours, its soak and its runoff.
+// What the claims ask of each run: its hours, its length, its soak and its runoff.
 part of controller
 
 // The hours last from 1 minute to a whole day.
@@ -16,6 +16,17 @@ spec fn keeps_soak(before: Zone, after: Zone, now: Int) -> Bool {
     } else {
       after.run_ends == before.run_ends or after.run_ends >= now
     }
+}
+
+spec fn cuts_no_run_short(before: [Zone], after: [Zone]) -> Bool {
+  before.size == after.size and every at, zone in before { after[at].run_ends >= zone.run_ends }
+}
+
+// No run or test begins whose water would run off.
+spec fn begins_no_runoff(before: [Zone], after: [Zone], now: Int) -> Bool {
+  before.size == after.size and every at, zone in after {
+    if zone.run_ends > before[at].run_ends { not would_run_off(zone, now) }
+  }
 }
 
 // Whether the rest of the zone's run would overflow its puddle, even with no more rain.
