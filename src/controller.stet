@@ -3,6 +3,12 @@
 // When the meter disagrees with the open zones, they all close and become suspects. Each is then
 // opened alone for a minute, once it has soaked. A leak in the main would fail that test too, so a
 // zone is blamed only if the meter then stands still for a minute with every zone closed.
+//
+// The sitter can call a test off, and it then has no verdict. A hold or a `tap` does that by
+// closing the zone while it's being tested, and a reset does it to a test that has just failed.
+//
+// The rules that always hold are claimed below the Controller type, and those on each minute at the
+// top of `tick`. Each part has the code and the claims' terms for one subject.
 import server/store
 import ./alerts { AlertNumber, Alerts, Event }
 import ./calendar { Minute }
@@ -24,6 +30,16 @@ data FailedTest { zone: Size, fault: Fault, reading: Reading }
 
 // What the current minute is being used for.
 type Stage = watering | testing(zone: Size) | confirming(FailedTest)
+
+// Calls off this zone's test if it's under way. One whose minute is over keeps its verdict.
+fn Stage.interrupt_test(edit self, at: Size) {
+  if self == :testing(at) { self = :watering }
+}
+
+// Calls off this zone's test if it has just failed. One that's under way still counts.
+fn Stage.drop_failed_test(edit self, at: Size) {
+  if self is :confirming(test) and test.zone == at { self = :watering }
+}
 
 // `tap_flow` is the garden file's figure, and `ordered_flow` is the sitter's.
 pub type Controller {

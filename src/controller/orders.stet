@@ -31,7 +31,7 @@ pub fn Controller.hold(edit self, at: Size, until: Minute) {
   @zones[at].held_until = until
   if not @zones[at].is_held(@now) { return }
   @zones[at].close(@now)
-  if @stage == :testing(at) { @stage = :watering }
+  @stage.interrupt_test(at)
 }
 
 pub fn Controller.keep(edit self, at: Size, level: Level?) { @zones[at].ordered_level = level }
@@ -78,7 +78,7 @@ pub fn Controller.set_tap(edit self, flow: Flow?) {
     if zone.plan.flow <= spare_flow { spare_flow -= zone.plan.flow } else { zone.close(@now) }
   }
 
-  if @stage is :testing(at) and not @zones[at].is_open(@now) { @stage = :watering }
+  if @stage is :testing(at) and not @zones[at].is_open(@now) { @stage.interrupt_test(at) }
 }
 
 // ## Terms for claims

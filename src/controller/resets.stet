@@ -28,7 +28,7 @@ pub fn Controller.reset_zone(edit self, at: Size, answered: AlertNumber, edit al
   (:burst(current) | :blocked(current)) = zone.health else return
   if answered != current { fail Refusal.wrong_alert(current) }
   zone.health = :suspect
-  if @stage is :confirming(test) and test.zone == at { @stage = :watering }
+  @stage.drop_failed_test(at)
   _ = alerts.raise(@now, :reset(zone.plan.name))
 }
 
