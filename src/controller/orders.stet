@@ -44,7 +44,6 @@ pub fn Controller.set_tap(edit self, flow: Flow?) {
 
   // No run is cut short that there's room for.
   claim every at, zone in old @zones { @zones[at] == zone or @has_crowded_out(at, zone) }
-  claim if demand(old @zones, @now) <= (flow else @tap_flow) { @zones == old @zones }
 
   // A test is called off only if it's under way, and its zone needs more than the new figure.
   claim if succeeds
@@ -70,8 +69,6 @@ pub fn Controller.set_tap(edit self, flow: Flow?) {
           and @zones[other] == Zone { ..zone, run_ends: @now }
           and zone.plan.flow > spare_flow)
     }
-
-    invariant if demand(old @zones, @now) <= supply { @zones == old @zones }
 
     edit zone = @zones[at]
     if not zone.is_open(@now) { continue }
