@@ -16,7 +16,7 @@ import ./meter { Fault, Reading }
 import ./orders { Level, MinutesOwed }
 import ./plan { Flow, Hours, Plan }
 import ./refusal { Refusal }
-import ./schedule { has_waited_longest, is_waiting, wants_water }
+import ./schedule { is_ready, is_ready_for_water }
 import ./weather { Weather }
 import ./zone { TopUp, Zone, demand }
 

@@ -25,29 +25,26 @@ fn Controller.open_next(edit self) {
   claim @takes_turns(old @zones)
   claim @puts_suspects_first(old @zones)
 
-  // A test needs a clear tap. Waiting for one could waste most of a short night, so runs go on past
-  // a blocked zone's retest, which gets its chance when the hours next begin, if not before.
-  is_clear = demand(@zones, @now) == 0
-  if schedule.next_test(@zones, @supply(), @now) is some(at)
-      and (is_clear or @zones[at].health is :suspect or @hours.last_all_day()) {
-    // The runs that are under way finish first.
-    if is_clear {
+  match schedule.next_opening(@zones, @hours, @supply(), @now) {
+    some(:test(at)) => {
       @zones[at].open(@now + 1, will_be_cut_short: false)
       @stage = :testing(at)
     }
-  } else if schedule.next_run(@zones, @supply(), @now) is some(run) {
-    proof plan.shorter_run_fits(@zones[run.zone].plan, run.minutes)
-    will_be_cut_short = @hours.room_for(calendar.time_of(@now), run.minutes) < run.minutes
-    @zones[run.zone].open(@now + run.minutes, will_be_cut_short)
+    some(:run(at, minutes)) => {
+      proof plan.shorter_run_fits(@zones[at].plan, minutes)
+      will_be_cut_short = @hours.room_for(calendar.time_of(@now), minutes) < minutes
+      @zones[at].open(@now + minutes, will_be_cut_short)
+    }
+    none => {}
   }
 }
 
 // ## Terms for claims
 // `before` is the zones as they were before this minute's valves were set.
 
-// The tap isn't left idle while a zone is waiting, for water or for a test.
+// The tap isn't left idle while a zone is ready, for water or for a test.
 spec fn Controller.is_busy_if_wanted(self) -> Bool {
-  not are_closed(@zones, @now) or every zone in @zones { not is_waiting(zone, @flow_limit(), @now) }
+  not are_closed(@zones, @now) or every zone in @zones { not is_ready(zone, @flow_limit(), @now) }
 }
 
 // If no zone has opened, each that's ready for water is waiting for a suspect, or for room at the
@@ -55,9 +52,9 @@ spec fn Controller.is_busy_if_wanted(self) -> Bool {
 spec fn Controller.holds_up_no_run(self, before: [Zone]) -> Bool {
   supply = @flow_limit()
   (any at, zone in @zones { zone.run_ends > before[at].run_ends }) or every zone in @zones {
-    if wants_water(zone, supply, @now) {
+    if is_ready_for_water(zone, supply, @now) {
       any other in @zones {
-        is_waiting(other, supply, @now) and match other.health {
+        is_ready(other, supply, @now) and match other.health {
           :suspect => true
           :sound =>
             other.place() <= zone.place() and demand(@zones, @now) + other.plan.flow > supply
@@ -78,10 +75,10 @@ spec fn Controller.takes_turns(self, before: [Zone]) -> Bool {
   }
 }
 
-// Whether no waiting zone has a place that counts ahead of this one.
+// Whether no ready zone has a place that counts ahead of this one.
 spec fn Controller.is_first_in_line(self, place: Int, before: [Zone]) -> Bool {
   every other in @zones {
-    if is_waiting(other, @flow_limit(), @now) and @counts_place_of(other, before) {
+    if is_ready(other, @flow_limit(), @now) and @counts_place_of(other, before) {
       place <= other.place()
     }
   }
@@ -100,7 +97,7 @@ spec fn ends_within_a_run(zone: Zone, before: [Zone]) -> Bool {
 // While a suspect is ready for its test, only a suspect opens.
 spec fn Controller.puts_suspects_first(self, before: [Zone]) -> Bool {
   if any zone in @zones {
-    zone.health is :suspect and is_waiting(zone, @flow_limit(), @now)
+    zone.health is :suspect and is_ready(zone, @flow_limit(), @now)
   } {
     every at, zone in @zones {
       if zone.run_ends > before[at].run_ends { zone.health is :suspect }
