@@ -43,6 +43,34 @@ fn ask(command: Str, client: Str = "sitter") -> Text { send(client, "{token} t {
 // Returns the next datagram that arrives within three seconds.
 fn listen(client: Str) -> Text { write_bytes(client, "", 3s).bytes().utf8_lossy() }
 
+// Sets a scene up. It sends each command in turn, and expects it to be accepted.
+fn given(commands: [Str], client: Str = "sitter") {
+  for command in commands {
+    reply = ask(command, client)
+    expect if command.starts_with("skip") { reply.starts_with("t ok\n") } else { reply == "t ok\n" }
+  }
+}
+
+fn restart_after_power_loss() {
+  power_loss()
+  start([])
+}
+
+// Bursts the roses while they and the lawn are open. Their test is then in the minute from 22:35.
+fn burst_roses() { given(["skip 1 22:10", "pipe roses burst"]) }
+
+// Skips to this time, and returns the zone's line in the status.
+fn zone_at(time: Str, zone: Str) -> Text {
+  expect ask("skip {time}") == "t ok\nday {time}\n"
+  status = ask("status")
+  status.lines().first_where(line => line.starts_with("{zone}: ")) else panic("no such line")
+}
+
+fn expect_opens_at(zone: Str, minute_before: Str, time: Str) {
+  expect not zone_at(minute_before, zone).contains("watering")
+  expect zone_at(time, zone).contains("watering")
+}
+
 test "plan describes the garden" {
   with_server(() => {
     expect ask("plan") == """
@@ -180,10 +208,9 @@ test "the clock runs at its speed, and stands still while nothing can be saved" 
 
 test "it carries on where it was after a power loss, but not with another garden" {
   with_server(() => {
-    _ = ask("skip 1 22:10")
+    given(["skip 1 22:10"])
     before = ask("status")
-    power_loss()
-    start([])
+    restart_after_power_loss()
     expect ask("status") == before
 
     since = checkpoint()
@@ -211,15 +238,14 @@ test "it won't start with a garden file whose hours have changed, until that's p
 test "a saved garden keeps its weather, whatever seed it's restarted with" {
   var unbroken = ""
   with_server(() => {
-    for command in ["skip 1 22:10", "skip 5 12:00"] { _ = ask(command) }
-
+    given(["skip 1 22:10", "skip 5 12:00"])
     unbroken = ask("status")
   })
 
   with_server(() => {
-    _ = ask("skip 1 22:10")
+    given(["skip 1 22:10"])
     start(["--listen", "127.0.0.1:8090", "--garden", "garden.json", "--speed", "0", "--seed", "12"])
-    _ = ask("skip 5 12:00")
+    given(["skip 5 12:00"])
     expect ask("status") == unbroken and unbroken.starts_with("t ok\nday 5 12:00, showers\n")
   })
 }
@@ -235,7 +261,7 @@ test "a second server won't start on data that's in use, and the first carries o
 // With this seed, the meter reads 0.1 L/min low at 22:10.
 test "a pipe can be broken and mended, and the meter shows it" {
   with_server(() => {
-    _ = ask("skip 1 22:10")
+    given(["skip 1 22:10"])
     expect ask("pipe roses burst") == "t ok\n"
     expect ask("status").contains("meter 28.9 L/min")
     expect ask("pipe roses sound") == "t ok\n" and ask("pipe main leaking") == "t ok\n"
@@ -248,12 +274,11 @@ test "a pipe can be broken and mended, and the meter shows it" {
 test "a leak or a stuck valve shuts the main, and a late copy of a reset doesn't open it" {
   with_server(() => {
     expect ask("alerts 0") == "t ok\n"
-    _ = ask("pipe hedge stuck")
-    _ = ask("skip 1 23:00")
+    given(["pipe hedge stuck", "skip 1 23:00"])
     expect ask("status").contains("meter 0.0 L/min\nmain: shut until reset (alert 1)\n")
 
     expect ask("reset main 1") == "t ok\n" and ask("reset main 1") == "t ok\n"
-    _ = ask("skip 1 23:05")
+    given(["skip 1 23:05"])
     expect ask("reset main 1") == "t error it was shut off by alert 3\n"
     expect ask("alerts 0") == """
       t ok
@@ -263,19 +288,18 @@ test "a leak or a stuck valve shuts the main, and a late copy of a reset doesn't
 
       """
 
-    _ = ask("pipe hedge sound")
+    given(["pipe hedge sound"])
     expect ask("reset main 3") == "t ok\n"
-    _ = ask("skip 1 23:10")
+    given(["skip 1 23:10"])
     expect ask("status").contains("main: open\nlawn: 38% moist, watering")
   })
 }
 
 test "a long list of alerts comes in pages" {
   with_server(() => {
-    _ = ask("pipe main leaking")
+    given(["pipe main leaking"])
     for round in 0..5 {
-      _ = ask("skip 1 0{round + 1}:00")
-      _ = ask("reset main {2 * round + 1}")
+      given(["skip 1 0{round + 1}:00", "reset main {2 * round + 1}"])
     }
 
     expect ask("alerts 0").ends_with("\n8 day 1 04:00 reset main\nmore after 8\n")
@@ -288,9 +312,8 @@ test "a long list of alerts comes in pages" {
 
 test "a burst is traced to its zone, which stays off through a power loss until it's reset" {
   with_server(() => {
-    _ = ask("skip 1 22:10")
-    _ = ask("pipe roses burst")
-    _ = ask("skip 2 00:00")
+    burst_roses()
+    given(["skip 2 00:00"])
     expect ask("alerts 0") == """
       t ok
       1 day 1 22:11 mismatch lawn roses: 28.9 L/min, not 20
@@ -299,16 +322,14 @@ test "a burst is traced to its zone, which stays off through a power loss until 
 
       """
 
-    power_loss()
-    start([])
-    _ = ask("pipe roses sound")
-    _ = ask("skip 4 00:00")
+    restart_after_power_loss()
+    given(["pipe roses sound", "skip 4 00:00"])
     expect ask("status").contains("moist, burst, off until reset (alert 2)\nbeans")
     expect ask("reset roses 1") == "t error it was shut off by alert 2\n"
     expect ask("reset pond 2") == "t error there's no such zone\n"
 
     expect ask("reset roses 2") == "t ok\n"
-    _ = ask("skip 4 01:00")
+    given(["skip 4 01:00"])
     expect ask("alerts 3")
       == "t ok\n4 day 4 00:00 reset roses\n5 day 4 00:02 passed roses: back in service\n"
   })
@@ -316,15 +337,14 @@ test "a burst is traced to its zone, which stays off through a power loss until 
 
 test "a blocked zone is reported once, and goes back to work when it flows again" {
   with_server(() => {
-    _ = ask("pipe lawn blocked")
-    _ = ask("skip 4 12:00")
+    given(["pipe lawn blocked", "skip 4 12:00"])
     expect ask("status").contains("moist, blocked (alert 2)\nbank")
-    _ = ask("pipe lawn sound")
+    given(["pipe lawn sound"])
 
     // The roses have waited longer, so the test comes after their run.
-    _ = ask("skip 4 22:00")
+    given(["skip 4 22:00"])
     expect ask("status").contains("moist, watering for 12 min\nbeans")
-    _ = ask("skip 5 00:00")
+    given(["skip 5 00:00"])
     expect ask("alerts 0") == """
       t ok
       1 day 1 22:01 mismatch lawn: 3.0 L/min, not 14
@@ -338,9 +358,7 @@ test "a blocked zone is reported once, and goes back to work when it flows again
 
 test "a leak that begins during a run is put down to the main, and not to a zone" {
   with_server(() => {
-    _ = ask("skip 1 22:10")
-    _ = ask("pipe main leaking")
-    _ = ask("skip 2 00:00")
+    given(["skip 1 22:10", "pipe main leaking", "skip 2 00:00"])
     expect ask("alerts 0") == """
       t ok
       1 day 1 22:11 mismatch lawn roses: 22.9 L/min, not 20
@@ -359,13 +377,12 @@ test "each watcher is sent an alert until it acknowledges it" {
     expect ask("watch 0", "ann") == "t ok\n" and ask("watch 0", "bo") == "t ok\n"
     expect listen("ann") == ""
 
-    _ = ask("pipe main leaking")
-    _ = ask("skip 1 00:05")
+    given(["pipe main leaking", "skip 1 00:05"])
     expect listen("ann") == leak_pushed and listen("ann") == leak_pushed
     expect ask("watch 1", "ann") == "t ok\n"
     expect listen("ann") == "" and listen("bo") == leak_pushed
 
-    _ = ask("reset main 1")
+    given(["reset main 1"])
     expect listen("ann") == "* alerts\n2 day 1 00:05 reset main\n"
   })
 }
@@ -395,11 +412,8 @@ const every_command: List<Text> = [
 test "no command without the token shows or changes anything" {
   command = each(every_command)
   with_server(() => {
-    _ = ask("skip 1 22:10")
-    _ = ask("pipe roses burst")
-    _ = ask("skip 1 23:00")
-    _ = ask("pipe main leaking")
-    _ = ask("skip 1 23:30")
+    burst_roses()
+    given(["skip 1 23:00", "pipe main leaking", "skip 1 23:30"])
     before = ask("status") + ask("alerts 0") + ask("orders")
     expect before.contains("burst, off until reset (alert 2)")
     expect before.contains("main: shut until reset (alert 4)")
@@ -410,7 +424,7 @@ test "no command without the token shows or changes anything" {
 
     expect listen("stranger") == ""
 
-    _ = ask("watch 0", "ann")
+    given(["watch 0"], client: "ann")
     _ = send("ann", "{token}0 t {command}")
     expect listen("ann").starts_with("* alerts\n1 ") and listen("ann").starts_with("* alerts\n1 ")
     expect ask("status") + ask("alerts 0") + ask("orders") == before
@@ -420,21 +434,19 @@ test "no command without the token shows or changes anything" {
 
 test "a watch ends after five minutes unless it's renewed" {
   with_server(() => {
-    _ = ask("watch 0", "ann")
-    _ = ask("watch 0", "bo")
+    given(["watch 0"], client: "ann")
+    given(["watch 0"], client: "bo")
     wait(4m)
-    _ = ask("watch 0", "bo")
+    given(["watch 0"], client: "bo")
     wait(1m)
-    _ = ask("pipe main leaking")
-    _ = ask("skip 1 00:05")
+    given(["pipe main leaking", "skip 1 00:05"])
     expect listen("ann") == "" and listen("bo") == leak_pushed
   })
 }
 
 test "sitters who reset and skip at once reset a fault only once, and never a later one" {
   with_server(() => {
-    _ = ask("pipe main leaking")
-    _ = ask("skip 1 00:05")
+    given(["pipe main leaking", "skip 1 00:05"])
     requests = ["reset main 1", "skip 1 00:10", "reset main 1", "skip 1 00:15", "reset main 1"]
     _ = simulate(only: [], () => tasks.map_index(5, at => ask(requests[at], "sitter-{at}")))
 
@@ -447,9 +459,8 @@ test "sitters who reset and skip at once reset a fault only once, and never a la
 
 test "whatever fails, a burst that was reported stays off, and a confirmed skip is kept" {
   with_server(() => {
-    _ = ask("skip 1 22:10")
-    _ = ask("pipe roses burst")
-    _ = ask("watch 0", "ann")
+    burst_roses()
+    given(["watch 0"], client: "ann")
 
     // The reply may come late, so it goes to a client that asks nothing else.
     (skipped, pushed) = simulate(() => (ask("skip 1 23:00", "bo"), listen("ann")))
@@ -457,8 +468,7 @@ test "whatever fails, a burst that was reported stays off, and a confirmed skip 
     // A later save mustn't build on one that failed.
     wait(1m)
     expect ask("pipe roses sound") == "t ok\n"
-    power_loss()
-    start([])
+    restart_after_power_loss()
 
     status = ask("status")
     if skipped.starts_with("t ok") or pushed.contains("burst roses") {
@@ -471,7 +481,7 @@ test "whatever fails, a burst that was reported stays off, and a confirmed skip 
 
 test "the clock and the alerts outlast a disk that fails for a while" {
   with_server_at("1", () => {
-    _ = ask("watch 0", "ann")
+    given(["watch 0"], client: "ann")
     since = checkpoint()
     set_disk_fault(:error)
     expect ask("pipe main leaking") == "t error that may not have been saved, so send it again\n"
@@ -485,18 +495,6 @@ test "the clock and the alerts outlast a disk that fails for a while" {
 }
 
 // ## Orders
-
-// Skips to this time, and returns the zone's line in the status.
-fn zone_at(time: Str, zone: Str) -> Text {
-  expect ask("skip {time}") == "t ok\nday {time}\n"
-  status = ask("status")
-  status.lines().first_where(line => line.starts_with("{zone}: ")) else panic("no such line")
-}
-
-fn expect_opens_at(zone: Str, minute_before: Str, time: Str) {
-  expect not zone_at(minute_before, zone).contains("watering")
-  expect zone_at(time, zone).contains("watering")
-}
 
 test "keep makes a zone thirsty sooner, and it's then watered until it's full" {
   with_server(() => {
@@ -515,7 +513,7 @@ test "keep makes a zone thirsty sooner, and it's then watered until it's full" {
 
 test "a hold closes a zone at once, and a late copy doesn't undo its release" {
   with_server(() => {
-    _ = ask("skip 1 22:05")
+    given(["skip 1 22:05"])
     expect ask("hold lawn 2 08:00 1") == "t ok\n"
     expect ask("status").contains("asking 10 of 24")
     expect zone_at("1 22:05", "lawn") == "lawn: 39% moist, soaking for 35 min, held"
@@ -537,19 +535,12 @@ test "a hold lasts through a power loss, and the zone may open as it ends" {
     expect ask("hold lawn 31 00:01 2") == "t error the latest order is 0\n"
     expect ask("hold pond 2 00:00 1") == "t error there's no such zone\n"
     expect ask("hold main 31 00:00 1") == "t ok\n" and ask("hold lawn 1 23:00 2") == "t ok\n"
-    power_loss()
-    start([])
+    restart_after_power_loss()
 
     expect zone_at("1 22:59", "lawn").ends_with("waiting, held")
     expect zone_at("1 23:00", "lawn").ends_with("watering for 20 min")
     expect not ask("orders").contains("lawn")
   })
-}
-
-// Bursts the roses, whose test is then in the minute from 22:35.
-fn burst_roses() {
-  _ = ask("skip 1 22:10")
-  _ = ask("pipe roses burst")
 }
 
 test "a test that a hold interrupts is redone, and the others are watered meanwhile" {
@@ -560,7 +551,7 @@ test "a test that a hold interrupts is redone, and the others are watered meanwh
     expect zone_at("1 22:47", "roses").ends_with("waiting for a test, held")
     expect zone_at("1 22:47", "beans").contains("watering")
 
-    _ = ask("skip 2 03:00")
+    given(["skip 2 03:00"])
     expect ask("alerts 1") == """
       t ok
       2 day 1 22:47 passed lawn: back in service
@@ -580,22 +571,19 @@ test "a test keeps its verdict if its minute is over, or if the hold isn't on it
   )
   with_server(() => {
     burst_roses()
-    _ = ask("skip {time}")
+    given(["skip {time}"])
     expect ask("hold {hold} 1") == "t ok\n"
-    _ = ask("skip 1 22:37")
+    given(["skip 1 22:37"])
     expect ask("alerts 1").starts_with("t ok\n2 day 1 22:37 burst roses")
   })
 }
 
 test "a blocked zone's retest that a hold interrupts is redone the next night" {
   with_server(() => {
-    _ = ask("pipe lawn blocked")
-    _ = ask("skip 4 12:00")
-    _ = ask("pipe lawn sound")
-    _ = ask("skip 4 22:12")
+    given(["pipe lawn blocked", "skip 4 12:00", "pipe lawn sound", "skip 4 22:12"])
     expect ask("status").contains("asking 14 of 24") and ask("hold lawn 4 22:13 1") == "t ok\n"
     expect zone_at("5 12:00", "lawn").ends_with("blocked (alert 2)")
-    _ = ask("skip 6 00:00")
+    given(["skip 6 00:00"])
     expect ask("alerts 3").contains("passed lawn")
   })
 }
@@ -603,7 +591,7 @@ test "a blocked zone's retest that a hold interrupts is redone the next night" {
 test "a held zone can be reset, and is tested when its hold ends" {
   with_server(() => {
     burst_roses()
-    _ = ask("skip 1 23:00")
+    given(["skip 1 23:00"])
     expect ask("hold roses 2 22:00 1") == "t ok\n" and ask("pipe roses sound") == "t ok\n"
     expect zone_at("1 23:00", "roses").ends_with("burst, off until reset (alert 2), held")
     expect ask("reset roses 2") == "t ok\n"
@@ -616,7 +604,7 @@ test "hold main holds every zone, which can still be reported dry, and a leak sh
   with_server(() => {
     expect ask("hold main 4 00:00 1") == "t ok\n"
     for day in 1..=3 {
-      _ = ask("skip {day} 23:00")
+      given(["skip {day} 23:00"])
       expect ask("status").contains("asking 0 of 24") and ask("status").count(", held\n") == 5
     }
 
@@ -634,8 +622,7 @@ test "hold main holds every zone, which can still be reported dry, and a leak sh
 
       """
 
-    _ = ask("pipe main leaking")
-    _ = ask("skip 3 23:01")
+    given(["pipe main leaking", "skip 3 23:01"])
     expect ask("status").contains("main: shut until reset (alert 5)")
   })
 }
@@ -644,10 +631,9 @@ test "water is paid in runs, through a power loss, and isn't ordered again by a 
   with_server(() => {
     expect ask("water hedge 30 1") == "t ok\n"
     expect zone_at("1 00:57", "hedge").ends_with("watering for 22 min")
-    _ = ask("skip 1 01:00")
+    given(["skip 1 01:00"])
     expect ask("orders") == "t ok\nlatest order 1\nhedge: owed 27 min\n"
-    power_loss()
-    start([])
+    restart_after_power_loss()
     expect ask("orders") == "t ok\nlatest order 1\nhedge: owed 27 min\n"
 
     expect zone_at("1 02:16", "hedge").ends_with("watering for 8 min")
@@ -667,11 +653,11 @@ test "water is paid in runs, through a power loss, and isn't ordered again by a 
 test "a water order ends when the soil is full" {
   with_server(() => {
     expect ask("water beans 60 1") == "t ok\n"
-    _ = ask("skip 1 06:00")
+    given(["skip 1 06:00"])
     expect ask("alerts 0") == "t ok\n1 day 1 00:29 watered beans: 11 of 60 min\n"
 
     expect ask("water beans 600 2") == "t ok\n"
-    _ = ask("skip 1 06:01")
+    given(["skip 1 06:01"])
     expect ask("alerts 1") == "t ok\n2 day 1 06:01 watered beans: 0 of 600 min\n"
   })
 }
@@ -679,8 +665,7 @@ test "a water order ends when the soil is full" {
 test "replacing or cancelling a water order raises no alert, and doesn't shorten a run" {
   (minutes, alerts) = each((0, ""), (2, "1 day 1 01:02 watered hedge: 2 of 2 min\n"))
   with_server(() => {
-    _ = ask("water hedge 30 1")
-    _ = ask("skip 1 01:00")
+    given(["water hedge 30 1", "skip 1 01:00"])
     expect ask("water hedge {minutes} 2") == "t ok\n"
     expect zone_at("1 01:18", "hedge").ends_with("watering for 1 min")
     expect zone_at("1 02:16", "hedge").ends_with("idle")
@@ -692,35 +677,29 @@ test "a water order waits through a fault and a hold, and neither a mismatch nor
   with_server(() => {
     burst_roses()
     expect ask("water roses 5 1") == "t ok\n"
-    _ = ask("skip 1 23:00")
+    given(["skip 1 23:00"])
     expect ask("water roses 5 1") == "t ok\n"
     expect ask("water roses 9 2") == "t error it was shut off by alert 2\n"
     expect ask("water roses 9 3") == "t error the latest order is 1\n"
 
-    for command in [
-      "pipe roses sound",
-      "reset roses 2",
-      "keep roses 90 2",
-      "hold roses 2 02:00 3",
-    ] {
-      expect ask(command) == "t ok\n"
-    }
-
+    given(["pipe roses sound", "reset roses 2", "keep roses 90 2", "hold roses 2 02:00 3"])
     expect ask("orders").ends_with("\nroses: owed 5 min, held until day 2 02:00, keep 90%\n")
-    _ = ask("skip 2 02:01")
+    given(["skip 2 02:01"])
     expect ask("alerts 4") == "t ok\n5 day 2 02:01 passed roses: back in service\n"
     expect ask("orders").ends_with("\nroses: owed 5 min, keep 90%\n")
-    _ = ask("skip 2 03:00")
+    given(["skip 2 03:00"])
     expect ask("alerts 5") == "t ok\n6 day 2 02:30 watered roses: 5 of 5 min\n"
   })
 }
 
 test "a zone that's shut off refuses water, but what it's owed can be cancelled" {
   with_server(() => {
-    _ = ask("skip 1 12:00")
-    _ = ask("pipe lawn {each("burst", "blocked")}")
-    _ = ask("water lawn 5 1")
-    _ = ask("skip 1 23:00")
+    given([
+      "skip 1 12:00",
+      "pipe lawn {each("burst", "blocked")}",
+      "water lawn 5 1",
+      "skip 1 23:00",
+    ])
     expect ask("water lawn 1 2") == "t error it was shut off by alert 2\n"
     expect ask("orders") == "t ok\nlatest order 1\nlawn: owed 5 min\n"
     expect ask("water lawn 0 2") == "t ok\n" and ask("orders") == "t ok\nlatest order 2\n"
@@ -731,8 +710,7 @@ test "an order needs the next number, and only the latest can be repeated" {
   with_server(() => {
     expect ask("keep lawn 20 {each(0, 2, Int.max_value())}") == "t error the latest order is 0\n"
     expect ask("keep lawn 20 1") == "t ok\n" and ask("keep lawn 95 2") == "t ok\n"
-    power_loss()
-    start([])
+    restart_after_power_loss()
 
     expect ask("keep lawn 95 2") == "t ok\n"
     for order in ["lawn 20 1", "lawn 95 1", "lawn 20 2", "bank 95 2", "lawn 95 4", "pond 95 4"] {
@@ -802,8 +780,7 @@ test "whatever fails, an order is saved with its number, and is kept if either c
   with_server(() => {
     replies = simulate(() => tasks.map_index(2, at => ask(order, "sitter-{at}")))
     wait(1m)
-    power_loss()
-    start([])
+    restart_after_power_loss()
 
     obeyed = "t ok\nlatest order 1\n{line}\n"
     saved = ask("orders")
@@ -833,16 +810,14 @@ test "the figure lasts through a restart with the same garden file, and plan sho
       expect ask("orders") == "t ok\nlatest order 2\ntap 16 L/min\nhedge: keep 30%\n"
       expect ask("plan").starts_with("t ok\ntap 24 L/min, hours 22:00 to 06:00\n")
       expect ask("status").contains("asking 0 of 16 L/min")
-      power_loss()
-      start([])
+      restart_after_power_loss()
     }
   })
 }
 
 test "tap auto opens nothing until the next minute, and a late copy doesn't undo it" {
   with_server(() => {
-    _ = ask("tap 16 1")
-    _ = ask("skip 1 22:05")
+    given(["tap 16 1", "skip 1 22:05"])
     expect ask("tap auto 2") == "t ok\n"
     expect ask("status").contains("asking 14 of 24 L/min")
     expect ask("orders") == "t ok\nlatest order 2\n"
@@ -868,8 +843,7 @@ test "a figure above the garden file's is refused, and any other replaces the la
 
 test "a burst is traced under a lower figure, and the others are watered" {
   with_server(() => {
-    for command in ["tap 16 1", "pipe roses burst", "skip 1 23:30"] { _ = ask(command) }
-
+    given(["tap 16 1", "pipe roses burst", "skip 1 23:30"])
     expect ask("alerts 0").lines()[1..].map(line => line.cut_text(": ").0) == [
       "1 day 1 22:22 mismatch bank roses",
       "2 day 1 22:48 burst roses",
@@ -882,8 +856,7 @@ test "a burst is traced under a lower figure, and the others are watered" {
 
 test "a burst still gushes as the garden file's tap lets it" {
   with_server(() => {
-    for command in ["tap 14 1", "pipe lawn burst", "skip 1 22:00"] { _ = ask(command) }
-
+    given(["tap 14 1", "pipe lawn burst", "skip 1 22:00"])
     expect ask("status").contains("asking 14 of 14 L/min, meter 35.")
   })
 }
@@ -898,12 +871,12 @@ test "the open zones that don't fit a new figure close at once, and then soak" {
     (9, 0, "soaking for 35 min, needs 14 L/min", "soaking for 29 min, needs 10 L/min"),
   )
   with_server(() => {
-    _ = ask("skip 1 22:05")
+    given(["skip 1 22:05"])
     expect ask("tap {flow} 1") == "t ok\n"
     expect ask("status").contains("asking {asked} of {flow} L/min")
     expect zone_at("1 22:05", "lawn").ends_with(lawn) and zone_at("1 22:05", "bank").ends_with(bank)
 
-    _ = ask("skip 1 23:00")
+    given(["skip 1 23:00"])
     expect ask("alerts 0") == "t ok\n"
   })
 }
@@ -915,7 +888,7 @@ test "a zone that needs more than the figure waits for it to go up, and the othe
     expect ask("alerts 0") == "t ok\n1 day 3 07:46 dry lawn: under 15% moist, and wilting\n"
     expect ask("orders") == "t ok\nlatest order 2\ntap 13 L/min\nlawn: owed 5 min\n"
 
-    _ = ask("skip 4 21:00")
+    given(["skip 4 21:00"])
     expect ask("tap 14 3") == "t ok\n"
     expect_opens_at("lawn", "4 21:59", "4 22:00")
   })
@@ -932,7 +905,7 @@ test "a test that no longer fits is called off, and is redone when the figure go
     expect ask("alerts 1") == "t ok\n"
 
     expect ask("tap 6 3") == "t ok\n"
-    _ = ask("skip 2 03:00")
+    given(["skip 2 03:00"])
     expect ask("alerts 1").contains("burst roses")
     expect zone_at("2 03:00", "lawn").ends_with("waiting for a test, needs 14 L/min")
   })
@@ -942,17 +915,16 @@ test "a test keeps its verdict if it fits the new figure, or its minute is over"
   (time, flow) = each(("1 22:35", 6), ("1 22:36", 5))
   with_server(() => {
     burst_roses()
-    _ = ask("skip {time}")
+    given(["skip {time}"])
     expect ask("tap {flow} 1") == "t ok\n"
-    _ = ask("skip 1 22:37")
+    given(["skip 1 22:37"])
     expect ask("alerts 1").starts_with("t ok\n2 day 1 22:37 burst roses")
   })
 }
 
 test "status says what a zone needs, for just as long as that's more than the figure" {
   with_server(() => {
-    for command in ["tap 8 1", "hold lawn 2 00:00 2"] { _ = ask(command) }
-
+    given(["tap 8 1", "hold lawn 2 00:00 2"])
     expect zone_at("1 22:05", "lawn") == "lawn: 36% moist, waiting, needs 14 L/min, held"
     expect zone_at("1 22:05", "bank") == "bank: 38% moist, waiting, needs 10 L/min"
     expect zone_at("1 22:05", "beans") == "beans: 36% moist, waiting"
@@ -966,13 +938,12 @@ test "status says what a zone needs, for just as long as that's more than the fi
 
 test "status says what a suspect or a burst zone needs too, and the verdict waits for it" {
   with_server(() => {
-    for command in ["pipe lawn burst", "skip 1 22:05", "tap 13 1"] { _ = ask(command) }
-
+    given(["pipe lawn burst", "skip 1 22:05", "tap 13 1"])
     expect zone_at("2 12:00", "lawn") == "lawn: 28% moist, waiting for a test, needs 14 L/min"
     expect ask("tap 14 2") == "t ok\n"
     expect zone_at("2 12:00", "lawn") == "lawn: 28% moist, waiting for a test"
 
-    _ = ask("skip 3 00:00")
+    given(["skip 3 00:00"])
     expect ask("alerts 1").starts_with("t ok\n2 day 2 22:02 burst lawn")
     expect ask("tap 13 3") == "t ok\n"
     expect zone_at("3 00:00", "lawn").ends_with("burst, off until reset (alert 2), needs 14 L/min")
@@ -1010,8 +981,7 @@ fn every_alert() -> List<Text> {
 
 fn with_two_of_six_lawns_blocked(scenario: fn()) {
   with_garden(lawns("abcdef", 30, 36, "05:00", "05:30"), "0", () => {
-    for command in ["pipe b blocked", "pipe d blocked", "skip 4 00:00"] { _ = ask(command) }
-
+    given(["pipe b blocked", "pipe d blocked", "skip 4 00:00"])
     scenario()
   })
 }
@@ -1025,23 +995,21 @@ test "in half-hour hours, two blocked zones don't make the sound ones wilt" {
 
 test "in half-hour hours, a blocked zone comes back by itself" {
   with_two_of_six_lawns_blocked(() => {
-    for command in ["skip 14 00:00", "pipe b sound"] { _ = ask(command) }
-
+    given(["skip 14 00:00", "pipe b sound"])
     expect events_until("18 00:00").has("passed b")
   })
 }
 
 test "in one-hour hours, only the roses wilt, whether they're blocked or burst" {
   with_garden(garden_file.replace("06:00", "23:00"), "0", () => {
-    _ = ask("pipe roses {each("blocked", "burst")}")
+    given(["pipe roses {each("blocked", "burst")}"])
     expect events_until("30 00:00").filter(event => event.starts_with("dry")) == ["dry roses"]
   })
 }
 
 test "a blocked zone comes back by itself where the tap is busy all day" {
   with_garden(lawns("abcd", 2000, 12, "00:00", "00:00"), "0", () => {
-    for command in ["pipe b blocked", "skip 4 00:00", "pipe b sound"] { _ = ask(command) }
-
+    given(["pipe b blocked", "skip 4 00:00", "pipe b sound"])
     expect events_until("5 00:00").has("passed b")
   })
 }
@@ -1050,16 +1018,13 @@ test "a blocked zone comes back by itself where the tap is busy all day" {
 
 // Blocks the lawn, which is alert 2, and stops just as its first retest has failed with this pipe.
 fn fail_retest(pipe: Str) {
-  for command in ["pipe lawn blocked", "skip 2 22:22", "pipe lawn {pipe}", "skip 2 22:23"] {
-    _ = ask(command)
-  }
+  given(["pipe lawn blocked", "skip 2 22:22", "pipe lawn {pipe}", "skip 2 22:23"])
 }
 
 test "a zone that's mended and reset just after a failed retest soaks, and passes a new test" {
   with_server(() => {
     fail_retest(each("blocked", "burst"))
-    for command in ["pipe lawn sound", "reset lawn 2", "skip 4 00:00"] { _ = ask(command) }
-
+    given(["pipe lawn sound", "reset lawn 2", "skip 4 00:00"])
     expect ask("alerts 2")
       == "t ok\n3 day 2 22:23 reset lawn\n4 day 2 22:59 passed lawn: back in service\n"
   })
@@ -1068,10 +1033,7 @@ test "a zone that's mended and reset just after a failed retest soaks, and passe
 test "if it wasn't mended, the new test shuts it off, even if the reset is repeated" {
   with_server(() => {
     fail_retest("blocked")
-    for command in ["reset lawn 2", "skip 2 22:59", "reset lawn 2", "skip 4 00:00"] {
-      expect ask(command).starts_with("t ok\n")
-    }
-
+    given(["reset lawn 2", "skip 2 22:59", "reset lawn 2", "skip 4 00:00"])
     expect ask("alerts 3").starts_with("t ok\n4 day 2 23:00 blocked lawn")
   })
 }
@@ -1079,8 +1041,7 @@ test "if it wasn't mended, the new test shuts it off, even if the reset is repea
 test "a leak in the minute after that reset still shuts the main" {
   with_server(() => {
     fail_retest("blocked")
-    for command in ["pipe lawn sound", "reset lawn 2", "pipe main leaking"] { _ = ask(command) }
-
+    given(["pipe lawn sound", "reset lawn 2", "pipe main leaking"])
     expect zone_at("4 00:00", "lawn").ends_with("waiting for a test")
     expect ask("alerts 3").starts_with("t ok\n4 day 2 22:24 leak main")
   })
@@ -1089,10 +1050,9 @@ test "a leak in the minute after that reset still shuts the main" {
 test "a reset of a zone that's only a suspect does nothing, even just after its failed test" {
   with_server(() => {
     burst_roses()
-    for command in ["skip 1 22:36", "pipe roses sound"] { _ = ask(command) }
-
+    given(["skip 1 22:36", "pipe roses sound"])
     expect ask("reset roses 1") == "t ok\n"
-    _ = ask("skip 1 23:00")
+    given(["skip 1 23:00"])
     expect ask("alerts 0").lines()[1..].map(line => line.cut_text(": ").0) == [
       "1 day 1 22:11 mismatch lawn roses",
       "2 day 1 22:37 burst roses",
@@ -1103,12 +1063,9 @@ test "a reset of a zone that's only a suspect does nothing, even just after its 
 
 test "a retest that's under way when its zone is reset still counts" {
   with_server(() => {
-    for command in ["pipe lawn blocked", "skip 2 22:22", "pipe lawn sound", "reset lawn 2"] {
-      _ = ask(command)
-    }
-
+    given(["pipe lawn blocked", "skip 2 22:22", "pipe lawn sound", "reset lawn 2"])
     expect zone_at("2 22:22", "lawn") == "lawn: 17% moist, being tested"
-    _ = ask("skip 2 23:00")
+    given(["skip 2 23:00"])
     expect ask("alerts 2")
       == "t ok\n3 day 2 22:22 reset lawn\n4 day 2 22:23 passed lawn: back in service\n"
   })
@@ -1116,10 +1073,9 @@ test "a retest that's under way when its zone is reset still counts" {
 
 test "a blocked zone's retest that tap calls off is redone the next night" {
   with_server(() => {
-    for command in ["pipe lawn blocked", "skip 2 22:22", "pipe lawn sound"] { _ = ask(command) }
-
+    given(["pipe lawn blocked", "skip 2 22:22", "pipe lawn sound"])
     expect ask("tap 13 1") == "t ok\n" and ask("tap auto 2") == "t ok\n"
-    _ = ask("skip 4 00:00")
+    given(["skip 4 00:00"])
     expect ask("alerts 2").lines()[1..].map(line => line.cut_text(": ").0)
       == ["3 day 3 07:46 dry lawn", "4 day 3 22:24 passed lawn"]
   })
@@ -1130,16 +1086,7 @@ test "a run that started too late for the hours keeps its zone's place, even if 
     lawns("ab", 200, 10, "05:00", "06:00").replace(`"flow": 6`, `"flow": 10`),
     "0",
     () => {
-      for command in [
-        "hold main 2 05:10 1",
-        "skip 2 05:45",
-        "tap 9 2",
-        "skip 2 12:00",
-        "tap auto 3",
-      ] {
-        _ = ask(command)
-      }
-
+      given(["hold main 2 05:10 1", "skip 2 05:45", "tap 9 2", "skip 2 12:00", "tap auto 3"])
       expect zone_at("3 05:00", "a") == "a: 23% moist, waiting"
       expect zone_at("3 05:00", "b") == "b: 18% moist, watering for 30 min"
     },
@@ -1203,10 +1150,7 @@ fn Sitter.act(edit self, action: Action) {
     :reset_everything => for valve, (_, number) in @shut_off {
       expect ask("reset {valve} {number}") == "t ok\n"
     }
-    :lose_power => {
-      power_loss()
-      start([])
-    }
+    :lose_power => restart_after_power_loss()
   }
 
   @catch_up()
