@@ -6,70 +6,13 @@ import server/scenarios {
 }
 import ./protocol
 import ./samples { garden_file }
+import ./scenes/server {
+  alerts_after, ask, burst_roses, events_until, expect_opens_at, given, headlines_after, listen,
+  parse_alerts, restart_after_power_loss, send, token, with_garden, with_server, with_server_at,
+  zone_at,
+}
 
 with scenarios
-
-const token = "0123456789abcdef"
-
-fn with_server(scenario: fn()) { with_server_at("0", scenario) }
-
-fn with_server_at(speed: Str, scenario: fn()) { with_garden(garden_file, speed, scenario) }
-
-fn with_garden(garden: Str, speed: Str, scenario: fn()) {
-  scenarios.run(
-    main,
-    settings: [
-      "GARDEN_TOKEN={token}",
-      "--listen",
-      "127.0.0.1:8090",
-      "--garden",
-      "garden.json",
-      "--speed",
-      speed,
-    ],
-    files: [("garden.json", garden)],
-    scenario,
-  )
-}
-
-// Sends a datagram, and returns the next one that arrives.
-fn send(client: Str, datagram: [u8]) -> Text {
-  udp_connect_to(client, 8090)
-  write_bytes(client, datagram, 1s).bytes().utf8_lossy()
-}
-
-fn ask(command: Str, client: Str = "sitter") -> Text { send(client, "{token} t {command}\n") }
-
-// Returns the next datagram that arrives within three seconds.
-fn listen(client: Str) -> Text { write_bytes(client, "", 3s).bytes().utf8_lossy() }
-
-// Sets a scene up. It sends each command in turn, and expects it to be accepted.
-fn given(commands: [Str], client: Str = "sitter") {
-  for command in commands {
-    reply = ask(command, client)
-    expect if command.starts_with("skip") { reply.starts_with("t ok\n") } else { reply == "t ok\n" }
-  }
-}
-
-fn restart_after_power_loss() {
-  power_loss()
-  start([])
-}
-
-// Bursts the roses while they and the lawn are open. Their test is then in the minute from 22:35.
-fn burst_roses() { given(["skip 1 22:10", "pipe roses burst"]) }
-
-// Skips to this time, and returns the zone's line in the status.
-fn zone_at(time: Str, zone: Str) -> Text {
-  expect ask("skip {time}") == "t ok\nday {time}\n"
-  status = ask("status")
-  status.lines().first_where(line => line.starts_with("{zone}: ")) else panic("no such line")
-}
-
-fn expect_opens_at(zone: Str, minute_before: Str, time: Str) {
-  expect not zone_at(minute_before, zone).contains("watering")
-  expect zone_at(time, zone).contains("watering")
-}
 
 test "plan describes the garden" {
   with_server(() => {
@@ -608,9 +551,8 @@ test "hold main holds every zone, which can still be reported dry, and a leak sh
       expect ask("status").contains("asking 0 of 24") and ask("status").count(", held\n") == 5
     }
 
-    alerts = ask("alerts 0")
-    expect alerts.lines()[1..].map(line => line.words().list()[4..6].join(" "))
-      == ["dry beans:", "dry lawn:", "dry bank:", "dry roses:"]
+    expect alerts_after(0).map(alert => alert.event())
+      == ["dry beans", "dry lawn", "dry bank", "dry roses"]
     expect ask("orders") == """
       t ok
       latest order 1
@@ -844,7 +786,7 @@ test "a figure above the garden file's is refused, and any other replaces the la
 test "a burst is traced under a lower figure, and the others are watered" {
   with_server(() => {
     given(["tap 16 1", "pipe roses burst", "skip 1 23:30"])
-    expect ask("alerts 0").lines()[1..].map(line => line.cut_text(": ").0) == [
+    expect headlines_after(0) == [
       "1 day 1 22:22 mismatch bank roses",
       "2 day 1 22:48 burst roses",
       "3 day 1 22:52 passed bank",
@@ -960,25 +902,6 @@ fn lawns(letters: Str, area: Int, tap_flow: Int, from: Str, until: Str) -> Text 
   "\{ \"tap_flow\": {tap_flow}, \"hours\": {hours}, \"zones\": [{zones.join(", ")}] }"
 }
 
-// Skips to this time, and returns what each alert on the way says, as in "dry lawn".
-fn events_until(time: Str) -> List<Text> {
-  seen = every_alert().size
-  expect ask("skip {time}") == "t ok\nday {time}\n"
-  every_alert()[seen..].map(line => line.cut_text(": ").0.words().list()[4..].join(" "))
-}
-
-fn every_alert() -> List<Text> {
-  var alerts = List<Text>()
-  loop {
-    reply = ask("alerts {alerts.size}")
-    for line in reply.lines()[1..] {
-      if not line.starts_with("more after") { alerts.push(line) }
-    }
-
-    if not reply.contains("more after") { return alerts }
-  }
-}
-
 fn with_two_of_six_lawns_blocked(scenario: fn()) {
   with_garden(lawns("abcdef", 30, 36, "05:00", "05:30"), "0", () => {
     given(["pipe b blocked", "pipe d blocked", "skip 4 00:00"])
@@ -1053,7 +976,7 @@ test "a reset of a zone that's only a suspect does nothing, even just after its 
     given(["skip 1 22:36", "pipe roses sound"])
     expect ask("reset roses 1") == "t ok\n"
     given(["skip 1 23:00"])
-    expect ask("alerts 0").lines()[1..].map(line => line.cut_text(": ").0) == [
+    expect headlines_after(0) == [
       "1 day 1 22:11 mismatch lawn roses",
       "2 day 1 22:37 burst roses",
       "3 day 1 22:47 passed lawn",
@@ -1076,8 +999,7 @@ test "a blocked zone's retest that tap calls off is redone the next night" {
     given(["pipe lawn blocked", "skip 2 22:22", "pipe lawn sound"])
     expect ask("tap 13 1") == "t ok\n" and ask("tap auto 2") == "t ok\n"
     given(["skip 4 00:00"])
-    expect ask("alerts 2").lines()[1..].map(line => line.cut_text(": ").0)
-      == ["3 day 3 07:46 dry lawn", "4 day 3 22:24 passed lawn"]
+    expect headlines_after(2) == ["3 day 3 07:46 dry lawn", "4 day 3 22:24 passed lawn"]
   })
 }
 
@@ -1114,14 +1036,16 @@ type Sitter { day: Int = 0, seen: Int = 0, shut_off: Map<Text, (Text, Int)> = Ma
 fn Sitter.catch_up(edit self) {
   loop {
     expect ask("watch {@seen}", "ann") == "t ok\n"
-    pushed = listen("ann").strip_prefix("* alerts\n") else return
-    for line in pushed.lines().filter(line => not line.starts_with("more after")) {
-      words = line.replace(":", "")
-      [number, _, _, _, kind, valve, ..] = words.words().list()[..] else panic("a short alert")
+    pushed = listen("ann")
+    if not pushed.starts_with("* alerts\n") { return }
+    for alert in parse_alerts(pushed) {
       @seen += 1
-      expect number == "{@seen}"
-      if kind is "burst" | "blocked" | "leak" { @shut_off[valve] = (kind, @seen) }
-      if kind is "passed" | "reset" { @shut_off.swap_remove(valve) }
+      expect alert.number == @seen
+      if alert.kind is "burst" | "blocked" | "leak" {
+        @shut_off[alert.valves] = (alert.kind, @seen)
+      }
+
+      if alert.kind is "passed" | "reset" { @shut_off.swap_remove(alert.valves) }
     }
   }
 }
