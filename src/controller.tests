@@ -1,5 +1,5 @@
 import ./calendar { minutes_per_day }
-import ./samples { sample_plan }
+import ./samples { hours_of, lawns, sample_plan }
 
 const heat = Weather { sky: :hot, rain: 0, evaporation: 10_000 }
 const drizzle = Weather { sky: :showers, rain: 1000, evaporation: 0 }
@@ -101,13 +101,9 @@ fn minutes_watered(garden_plan: Plan, days: Int) -> List<Int> {
 test "zones that are alike share the tap, wherever the hours end" {
   count = each(2..=4)
   open_at_once = each(1..=2)
-  area = each(10, 40)
-  zones = List.filled_by(count, at => {
-    plan.ZonePlan { name: "z{at}", soil: :loam, slope: :flat, plants: :grass, area, flow: 10 }
-  })
-
+  zones = lawns(count, area: each(10, 40), flow: 10)
   length = each(0..count) * zones[0].run_minutes() + each(1, 3, 7)
-  hours = Hours { from: 23 * 60, until: (23 * 60 + length) % minutes_per_day }
+  hours = hours_of(length, from: 23 * 60)
   nights = 18
   watered = minutes_watered(Plan { tap_flow: 10 * open_at_once, hours, zones }, nights)
 

@@ -3,7 +3,7 @@ import ./calendar { TimeOfDay, minutes_per_day }
 import ./orders { Level, MinutesOwed }
 import ./plan { Flow, Hours, Plants, Slope, Soil, ZonePlan }
 import ./plumbing { Pipe }
-import ./samples { sample_plan }
+import ./samples { hours_of, lawn, lawns, sample_plan }
 import ./zone { Zone }
 
 const zone_count = 5
@@ -342,7 +342,7 @@ test "every faulty zone is named within two days of running" (
   faults: [meter.Fault?; zone_count],
   from: TimeOfDay,
 ) {
-  hours = Hours { from, until: (from + 4 * 60) % minutes_per_day }
+  hours = hours_of(4 * 60, from)
   var referee = Referee.new(Plan { ..layout.plan(), hours }, layout.seed)
   referee.wait_for_open_valve()
   referee.break_pipes(faults)
@@ -371,8 +371,7 @@ test "no zone waits for ever, whichever others are burst or blocked" (
   faults: [meter.Fault?; zone_count],
   night: Night,
 ) {
-  from = layout.hours.from
-  hours = Hours { from, until: (from + night.minutes) % minutes_per_day }
+  hours = hours_of(night.minutes, from: layout.hours.from)
   var referee = Referee.new(Plan { ..layout.plan(), hours }, layout.seed)
   referee.break_pipes(faults)
   referee.pass_minutes(night.days_to_watch * minutes_per_day)
@@ -411,18 +410,12 @@ test "the other zones stay moist for a month while one is burst and one is block
   expect zones[burst].health is :burst(_) and zones[blocked].health is :blocked(_)
 }
 
-// Returns lawns of one kind, which each take 6 L/min.
-fn lawns(area: plan.Area) -> List<ZonePlan> {
-  List.filled_by(zone_count, at => {
-    ZonePlan { name: "z{at}", soil: :loam, slope: :flat, plants: :grass, area, flow: 6 }
-  })
-}
-
 test "no sound lawn wilts beside one or two blocked ones, wherever short hours end" {
-  hours = Hours { from: 5 * 60, until: 5 * 60 + each(30, 31, 33, 35, 45, 60) }
+  hours = hours_of(each(30, 31, 33, 35, 45, 60), from: 5 * 60)
   first = each(0..zone_count)
   second = each(first..zone_count)
-  var garden = Garden.new(Plan { tap_flow: 30, hours, zones: lawns(30) }, 1), alerts = Alerts.new()
+  zones = lawns(zone_count, area: 30, flow: 6)
+  var garden = Garden.new(Plan { tap_flow: 30, hours, zones }, 1), alerts = Alerts.new()
   for at in [first, second] { garden.plumbing.pipes[at] = :blocked }
 
   // Naming the faults takes the first few nights.
@@ -433,7 +426,7 @@ test "no sound lawn wilts beside one or two blocked ones, wherever short hours e
 
   events = alerts.after(seen, 100).map(((_, alert)) => alert.event)
   for at, pipe in garden.plumbing.pipes {
-    if pipe is :sound { expect not events.has(:dry("z{at}")) }
+    if pipe is :sound { expect not events.has(:dry(zones[at].name)) }
   }
 }
 
@@ -442,8 +435,9 @@ test "no sound lawn wilts beside one or two blocked ones, wherever short hours e
 // falls due just after they begin waits for them to begin again.
 test "a blocked zone comes back by itself, however busy the tap is" {
   (length, days) = each((30, 4), (60, 2), (480, 1), (minutes_per_day - 1, 2), (minutes_per_day, 1))
-  hours = Hours { from: 5 * 60, until: (5 * 60 + length) % minutes_per_day }
-  var referee = Referee.new(Plan { tap_flow: 6 * each(2..=4), hours, zones: lawns(2000) }, 1)
+  hours = hours_of(length, from: 5 * 60)
+  zones = lawns(zone_count, area: 2000, flow: 6)
+  var referee = Referee.new(Plan { tap_flow: 6 * each(2..=4), hours, zones }, 1)
   referee.break_pipes([none, :blocked])
   referee.pass_minutes(each(6..=8) * minutes_per_day)
   expect referee.garden.controller.zones[1].health is :blocked(_)
@@ -455,8 +449,7 @@ test "a blocked zone comes back by itself, however busy the tap is" {
 
 test "a burst and a blockage that would cancel out are both found" {
   // Together they draw 20 + 3 L/min, which is just what they ask for.
-  lawn = ZonePlan { name: "a", soil: :loam, slope: :flat, plants: :grass, area: 16, flow: 8 }
-  zones: List<ZonePlan> = [lawn, ZonePlan { ..lawn, name: "b", area: 30, flow: 15 }]
+  zones: List<ZonePlan> = [lawn("a", area: 16, flow: 8), lawn("b", area: 30, flow: 15)]
   var referee = Referee.new(Plan { ..sample_plan(), zones }, 1)
   referee.garden.plumbing.pipes = [:burst, :blocked]
   referee.pass_minutes(minutes_per_day)
@@ -466,9 +459,8 @@ test "a burst and a blockage that would cancel out are both found" {
 
 // Returns two lawns that may be watered for just one minute a night.
 fn garden_with_one_minute() -> Referee {
-  lawn = ZonePlan { name: "a", soil: :loam, slope: :flat, plants: :grass, area: 2, flow: 12 }
-  zones: List<ZonePlan> = [lawn, ZonePlan { ..lawn, name: "b" }]
-  Referee.new(Plan { tap_flow: 12, hours: Hours { from: 600, until: 601 }, zones }, 1)
+  zones = lawns(2, area: 2, flow: 12)
+  Referee.new(Plan { tap_flow: 12, hours: hours_of(1, from: 600), zones }, 1)
 }
 
 test "a blocked zone's retests don't keep another from being watered" {
@@ -488,9 +480,8 @@ test "a blocked zone's retests don't keep another's burst from being found" {
 
 test "the same lawn isn't left with the last minute of every night" {
   // The hours have room for two whole runs and a minute of a third.
-  lawn = ZonePlan { name: "a", soil: :loam, slope: :flat, plants: :grass, area: 60, flow: 14 }
-  zones: List<ZonePlan> = [lawn, ZonePlan { ..lawn, name: "b" }, ZonePlan { ..lawn, name: "c" }]
-  hours = Hours { from: 5 * 60, until: 6 * 60 + 1 }
+  zones = lawns(3, area: 60, flow: 14)
+  hours = hours_of(61, from: 5 * 60)
   var referee = Referee.new(Plan { tap_flow: 14, hours, zones }, 1)
   for _ in 0..30 {
     referee.pass_minutes(minutes_per_day)

@@ -5,7 +5,7 @@ import server/scenarios {
   write_file,
 }
 import ./protocol
-import ./samples { garden_file }
+import ./samples { garden_file, hours_of, lawns, sample_plan }
 import ./scenes/server {
   alerts_after, ask, burst_roses, events_until, expect_opens_at, given, headlines_after, listen,
   parse_alerts, restart_after_power_loss, send, token, with_garden, with_server, with_server_at,
@@ -894,16 +894,9 @@ test "status says what a suspect or a burst zone needs too, and the verdict wait
 
 // ## Sound zones beside blocked ones
 
-// Returns a garden file with a lawn for each letter, and each lawn takes 6 L/min.
-fn lawns(letters: Str, area: Int, tap_flow: Int, from: Str, until: Str) -> Text {
-  site = `"soil": "loam", "slope": "flat", "plants": "grass", "flow": 6`
-  zones = letters.char_list().map(name => "\{ \"name\": \"{name}\", \"area\": {area}, {site} }")
-  hours = "\{ \"from\": \"{from}\", \"until\": \"{until}\" }"
-  "\{ \"tap_flow\": {tap_flow}, \"hours\": {hours}, \"zones\": [{zones.join(", ")}] }"
-}
-
 fn with_two_of_six_lawns_blocked(scenario: fn()) {
-  with_garden(lawns("abcdef", 30, 36, "05:00", "05:30"), "0", () => {
+  zones = lawns(6, area: 30, flow: 6)
+  with_garden(Plan { tap_flow: 36, hours: hours_of(30, from: 5 * 60), zones }, () => {
     given(["pipe b blocked", "pipe d blocked", "skip 4 00:00"])
     scenario()
   })
@@ -924,14 +917,15 @@ test "in half-hour hours, a blocked zone comes back by itself" {
 }
 
 test "in one-hour hours, only the roses wilt, whether they're blocked or burst" {
-  with_garden(garden_file.replace("06:00", "23:00"), "0", () => {
+  with_garden(Plan { ..sample_plan(), hours: hours_of(60, from: 22 * 60) }, () => {
     given(["pipe roses {each("blocked", "burst")}"])
     expect events_until("30 00:00").filter(event => event.starts_with("dry")) == ["dry roses"]
   })
 }
 
 test "a blocked zone comes back by itself where the tap is busy all day" {
-  with_garden(lawns("abcd", 2000, 12, "00:00", "00:00"), "0", () => {
+  zones = lawns(4, area: 2000, flow: 6)
+  with_garden(Plan { tap_flow: 12, hours: hours_of(24 * 60, from: 0), zones }, () => {
     given(["pipe b blocked", "skip 4 00:00", "pipe b sound"])
     expect events_until("5 00:00").has("passed b")
   })
@@ -1004,15 +998,12 @@ test "a blocked zone's retest that tap calls off is redone the next night" {
 }
 
 test "a run that started too late for the hours keeps its zone's place, even if tap ends it" {
-  with_garden(
-    lawns("ab", 200, 10, "05:00", "06:00").replace(`"flow": 6`, `"flow": 10`),
-    "0",
-    () => {
-      given(["hold main 2 05:10 1", "skip 2 05:45", "tap 9 2", "skip 2 12:00", "tap auto 3"])
-      expect zone_at("3 05:00", "a") == "a: 23% moist, waiting"
-      expect zone_at("3 05:00", "b") == "b: 18% moist, watering for 30 min"
-    },
-  )
+  zones = lawns(2, area: 200, flow: 10)
+  with_garden(Plan { tap_flow: 10, hours: hours_of(60, from: 5 * 60), zones }, () => {
+    given(["hold main 2 05:10 1", "skip 2 05:45", "tap 9 2", "skip 2 12:00", "tap auto 3"])
+    expect zone_at("3 05:00", "a") == "a: 23% moist, waiting"
+    expect zone_at("3 05:00", "b") == "b: 18% moist, watering for 30 min"
+  })
 }
 
 // ## A sitter who knows only what the alerts say

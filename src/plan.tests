@@ -29,7 +29,7 @@ test "a garden that couldn't be watered is refused, with the reason" {
 }
 
 test "clay and slopes get shorter runs, and clay soaks for longer" {
-  lawn = ZonePlan { name: "lawn", soil: :loam, slope: :flat, plants: :grass, area: 20, flow: 12 }
+  lawn = samples.lawn("lawn", area: 20, flow: 12)
   zones = [lawn, ZonePlan { ..lawn, slope: :steep }, ZonePlan { ..lawn, soil: :clay }]
   expect zones.map(zone => (zone.run_minutes(), zone.soak_minutes()))
     == [(13, 33), (4, 11), (11, 84)]

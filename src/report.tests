@@ -1,10 +1,10 @@
-import ./samples { sample_plan }
+import ./samples { hours_of, sample_plan }
 
 const evening = 22 * 60
 
 // Returns the sample garden on its first evening, which is dry, just as its hours begin.
 fn garden_with_hours(length: Int) -> Garden {
-  hours = Hours { from: evening, until: (evening + length) % calendar.minutes_per_day }
+  hours = hours_of(length, from: evening)
   var garden = Garden.new(Plan { ..sample_plan(), hours }, 1)
   garden.wait(evening)
   garden

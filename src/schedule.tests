@@ -1,13 +1,12 @@
 import ./ground { Ground }
-import ./plan { ZonePlan }
+import ./samples { lawn }
 import ./zone { TopUp }
 
 const now = 1000
 
 // A dry zone that runs for 20 minutes, and soaks for 35.
 fn dry_zone(flow: Flow, run_ends: Minute) -> Zone {
-  area = flow * 30 / 14
-  plan = ZonePlan { name: "z", soil: :loam, slope: :flat, plants: :grass, area, flow }
+  plan = lawn("z", area: flow * 30 / 14, flow)
   Zone { plan, ground: Ground { in_soil: 0 }, run_ends, is_thirsty: true }
 }
 

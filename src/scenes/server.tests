@@ -1,17 +1,21 @@
 // What the scenes share. A scene runs the real main on a simulated network, disk and clock.
 import server/scenarios { power_loss, start, udp_connect_to, write_bytes }
 import ../main
-import ../samples { garden_file }
+import ../plan { Plan }
+import ../samples { file_of, garden_file }
 
 // ## Running the server
 
 pub const token = "0123456789abcdef"
 
+// Runs a scene on the sample garden, whose clock moves only by `skip`.
 pub fn with_server(scenario: fn()) { with_server_at("0", scenario) }
 
-pub fn with_server_at(speed: Str, scenario: fn()) { with_garden(garden_file, speed, scenario) }
+pub fn with_server_at(speed: Str, scenario: fn()) { run_server(garden_file, speed, scenario) }
 
-pub fn with_garden(garden: Str, speed: Str, scenario: fn()) {
+pub fn with_garden(garden: Plan, scenario: fn()) { run_server(file_of(garden), "0", scenario) }
+
+fn run_server(garden: Str, speed: Str, scenario: fn()) {
   scenarios.run(
     main.main,
     settings: [
