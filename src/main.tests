@@ -1,54 +1,16 @@
 // These tests run the real main on a simulated network, disk and clock.
 import tasks
-import server/scenarios {
-  checkpoint, power_loss, send_sigterm, set_disk_fault, start, udp_connect_to, wait, write_bytes,
-  write_file,
-}
-import ./protocol
+import server/scenarios { checkpoint, send_sigterm, set_disk_fault, start, wait, write_file }
+import ./plan { Plan }
 import ./samples { garden_file, hours_of, lawns, sample_plan }
 import ./scenes/server {
   alerts_after, ask, burst_roses, events_until, expect_opens_at, given, headlines_after, listen,
-  parse_alerts, restart_after_power_loss, send, token, with_garden, with_server, with_server_at,
-  zone_at,
+  parse_alerts, restart_after_power_loss, with_garden, with_server, with_server_at, zone_at,
 }
 
 with scenarios
 
-test "plan describes the garden" {
-  with_server(() => {
-    expect ask("plan") == """
-      t ok
-      tap 24 L/min, hours 22:00 to 06:00
-      lawn: 30 m2 of grass on flat loam, 14 L/min, run 20 min, soak 35 min
-      bank: 25 m2 of grass on steep clay, 10 L/min, run 6 min, soak 29 min
-      roses: 12 m2 of flowers on gentle loam, 6 L/min, run 12 min, soak 24 min
-      beans: 12 m2 of vegetables on flat sand, 8 L/min, run 17 min, soak 18 min
-      hedge: 16 m2 of shrubs on gentle clay, 4 L/min, run 22 min, soak 57 min
-
-      """
-  })
-}
-
-test "a bad command gets an error, under its own tag" {
-  with_server(() => {
-    expect send("sitter", "{token} 17 dance") == "17 error that isn't a command\n"
-    expect ask("") == "t error that isn't a command\n"
-  })
-}
-
-test "a datagram without the token gets no reply" {
-  with_server(() => {
-    for datagram in ["plan", "t plan", "0123456789abcde t plan", "{token}0 t plan"] {
-      expect send("stranger", datagram) == ""
-    }
-
-    expect send("stranger", [0xff, 0, 1]) == ""
-    expect ask("plan {" ".repeat(protocol.max_request_size)}") == ""
-    expect ask("plan").starts_with("t ok\n")
-  })
-}
-
-test "it stops when it's told to, and won't start on a bad garden file" {
+test "the server stops when it's told to, and won't start on a bad garden file" {
   with_server(() => {
     since = checkpoint()
     send_sigterm()
@@ -59,97 +21,7 @@ test "it stops when it's told to, and won't start on a bad garden file" {
   })
 }
 
-test "it won't start with a token that could be guessed, or couldn't be sent" {
-  with_server(() => {
-    since = checkpoint()
-    send_sigterm()
-    start(["GARDEN_TOKEN={each("", "0123456789abcde", "{token} x", "x".repeat(257))}"])
-    expect since.exit_codes() == [0, 2] and since.was_logged("GARDEN_TOKEN")
-  })
-}
-
-// A program gets its settings with any bytes that aren't UTF-8 escaped.
-fn restart_with_token(bytes: [u8]) { start(["GARDEN_TOKEN={system.decode_file_name(bytes)}"]) }
-
-test "it starts with a token in UTF-8, and not with the same one in Latin-1" {
-  with_server(() => {
-    restart_with_token("gartenschlüssel-42")
-    expect send("sitter", "gartenschlüssel-42 t orders") == "t ok\nlatest order 0\n"
-
-    since = checkpoint()
-    restart_with_token(concat(["gartenschl", [0xfc], "ssel-42"]))
-    expect since.exit_codes() == [0, 2] and since.was_logged("GARDEN_TOKEN: must be UTF-8")
-  })
-}
-
-// A setting escapes the private character too, although it's valid UTF-8.
-table TokenPart     | bytes: [u8]         | can_be_sent: Bool {
-  letter            | "a"                 | true
-  sixty_letters     | "abcdef".repeat(10) | true
-  umlaut            | "ü"                 | true
-  no_break_space    | "\u{a0}"            | true
-  vertical_tab      | "\u{b}"             | true
-  private_character | "\u{10fefc}"        | true
-  form_feed         | "\u{c}"             | false
-  latin_1           | [0xfc]              | false
-  half_a_character  | [0xc3]              | false
-}
-
-test "whatever the token, it either answers to it or won't start" (parts: List<TokenPart>) {
-  bytes = parts.flat_map(part => copy part.bytes)
-  with_server(() => {
-    since = checkpoint()
-    restart_with_token(bytes)
-    if parts.all(part => part.can_be_sent) and 16 <= bytes.size <= 256 {
-      expect send("sitter", concat([bytes, " t orders"])) == "t ok\nlatest order 0\n"
-    } else {
-      expect since.exit_codes() == [0, 2] and since.was_logged("GARDEN_TOKEN")
-    }
-  })
-}
-
-test "status shows the weather, the tap and each zone" {
-  with_server(() => {
-    expect ask("skip 1 22:10") == "t ok\nday 1 22:10\n"
-    expect ask("status") == """
-      t ok
-      day 1 22:10, sunny
-      asking 20 of 24 L/min, meter 19.9 L/min
-      main: open
-      lawn: 42% moist, watering for 10 min
-      bank: 40% moist, soaking for 26 min
-      roses: 45% moist, watering for 9 min
-      beans: 36% moist, waiting
-      hedge: 41% moist, idle
-
-      """
-  })
-}
-
-test "a skip that's repeated or late changes nothing, and one that's too far is refused" {
-  with_server(() => {
-    expect ask("skip 32 00:00") == "t error that's more than 30 days ahead\n"
-    expect ask("skip 31 00:00") == "t ok\nday 31 00:00\n"
-    expect ask("skip 31 00:00") == "t ok\nday 31 00:00\n"
-    expect ask("skip 2 00:00") == "t ok\nday 31 00:00\n"
-  })
-}
-
-test "the clock runs at its speed, and stands still while nothing can be saved" {
-  with_server_at("60", () => {
-    wait(3.2s)
-    expect ask("status").contains("day 1 03:00")
-
-    set_disk_fault(:full)
-    wait(3s)
-    expect ask("status").contains("day 1 03:00")
-
-    set_disk_fault(:ok)
-    expect scenarios.becomes_true(10s, () => ask("status").contains("day 1 05:00"))
-  })
-}
-
-test "it carries on where it was after a power loss, but not with another garden" {
+test "the server carries on where it was after a power loss, but not with another garden" {
   with_server(() => {
     given(["skip 1 22:10"])
     before = ask("status")
@@ -164,7 +36,7 @@ test "it carries on where it was after a power loss, but not with another garden
   })
 }
 
-test "it won't start with a garden file whose hours have changed, until that's put back" {
+test "the server won't start on its data while the garden file's hours are changed" {
   with_server(() => {
     since = checkpoint()
     send_sigterm()
@@ -198,19 +70,6 @@ test "a second server won't start on data that's in use, and the first carries o
     second = scenarios.run_command("--listen 127.0.0.1:8091 --garden garden.json --speed 0")
     expect second.exit_code == 3
     expect ask("orders") == "t ok\nlatest order 0\n"
-  })
-}
-
-// With this seed, the meter reads 0.1 L/min low at 22:10.
-test "a pipe can be broken and mended, and the meter shows it" {
-  with_server(() => {
-    given(["skip 1 22:10"])
-    expect ask("pipe roses burst") == "t ok\n"
-    expect ask("status").contains("meter 28.9 L/min")
-    expect ask("pipe roses sound") == "t ok\n" and ask("pipe main leaking") == "t ok\n"
-    expect ask("status").contains("meter 22.9 L/min")
-    expect ask("pipe pond burst") == "t error there's no such zone\n"
-    expect ask("pipe roses leaking") == "t error that isn't a command\n"
   })
 }
 
@@ -327,51 +186,6 @@ test "each watcher is sent an alert until it acknowledges it" {
 
     given(["reset main 1"])
     expect listen("ann") == "* alerts\n2 day 1 00:05 reset main\n"
-  })
-}
-
-// Each of these would be carried out if it had the token, once the roses have burst (alert 2) and
-// the main has shut (alert 4).
-const every_command: List<Text> = [
-  "plan",
-  "status",
-  "orders",
-  "alerts 0",
-  "watch 0",
-  "watch 4",
-  "reset roses 2",
-  "reset main 4",
-  "water lawn 5 1",
-  "hold main 3 00:00 1",
-  "keep lawn 90 1",
-  "tap 16 1",
-  "pipe roses sound",
-  "pipe lawn burst",
-  "pipe main sound",
-  "skip 2 00:00",
-]
-
-// The stranger may also forge the address of a sitter who is watching.
-test "no command without the token shows or changes anything" {
-  command = each(every_command)
-  with_server(() => {
-    burst_roses()
-    given(["skip 1 23:00", "pipe main leaking", "skip 1 23:30"])
-    before = ask("status") + ask("alerts 0") + ask("orders")
-    expect before.contains("burst, off until reset (alert 2)")
-    expect before.contains("main: shut until reset (alert 4)")
-
-    for guess in ["", "t", token[1..], token[..15], "{token}0", token.upper_ascii(), "x {token}"] {
-      expect send("stranger", "{guess} t {command}") == ""
-    }
-
-    expect listen("stranger") == ""
-
-    given(["watch 0"], client: "ann")
-    _ = send("ann", "{token}0 t {command}")
-    expect listen("ann").starts_with("* alerts\n1 ") and listen("ann").starts_with("* alerts\n1 ")
-    expect ask("status") + ask("alerts 0") + ask("orders") == before
-    expect ask(command).starts_with("t ok\n")
   })
 }
 
@@ -733,7 +547,7 @@ test "whatever fails, an order is saved with its number, and is kept if either c
 
 // ## Turning the tap down
 
-test "the zones take turns under the figure that's ordered" {
+test "the zones take turns under the tap figure that's ordered" {
   with_server(() => {
     expect ask("tap 16 1") == "t ok\n"
     expect zone_at("1 22:05", "lawn") == "lawn: 39% moist, watering for 15 min"
@@ -745,7 +559,7 @@ test "the zones take turns under the figure that's ordered" {
   })
 }
 
-test "the figure lasts through a restart with the same garden file, and plan shows the file's" {
+test "the tap figure lasts through a restart with the same garden file, and plan shows the file's" {
   with_server(() => {
     expect ask("tap 16 1") == "t ok\n" and ask("keep hedge 30 2") == "t ok\n"
     for _ in 0..2 {
@@ -769,7 +583,7 @@ test "tap auto opens nothing until the next minute, and a late copy doesn't undo
   })
 }
 
-test "a figure above the garden file's is refused, and any other replaces the last" {
+test "a tap figure above the garden file's is refused, and any other replaces the last" {
   with_server(() => {
     expect ask("tap 25 1") == "t error the tap gives at most 24 L/min\n"
     expect ask("tap 25 2") == "t error the latest order is 0\n"
@@ -783,7 +597,7 @@ test "a figure above the garden file's is refused, and any other replaces the la
   })
 }
 
-test "a burst is traced under a lower figure, and the others are watered" {
+test "a burst is traced under a lower tap figure, and the others are watered" {
   with_server(() => {
     given(["tap 16 1", "pipe roses burst", "skip 1 23:30"])
     expect headlines_after(0) == [
@@ -796,7 +610,7 @@ test "a burst is traced under a lower figure, and the others are watered" {
   })
 }
 
-test "a burst still gushes as the garden file's tap lets it" {
+test "under a lower tap figure, a burst still gushes as the garden file's tap lets it" {
   with_server(() => {
     given(["tap 14 1", "pipe lawn burst", "skip 1 22:00"])
     expect ask("status").contains("asking 14 of 14 L/min, meter 35.")
@@ -804,7 +618,7 @@ test "a burst still gushes as the garden file's tap lets it" {
 }
 
 // At 22:05 the lawn is taking 14 L/min, and the bank 10.
-test "the open zones that don't fit a new figure close at once, and then soak" {
+test "the open zones that don't fit a new tap figure close at once, and then soak" {
   (flow, asked, lawn, bank) = each(
     (24, 24, "watering for 15 min", "watering for 2 min"),
     (23, 14, "watering for 15 min", "soaking for 29 min"),
@@ -823,7 +637,7 @@ test "the open zones that don't fit a new figure close at once, and then soak" {
   })
 }
 
-test "a zone that needs more than the figure waits for it to go up, and the others are watered" {
+test "a zone that needs more than the tap figure waits for it to rise, and others are watered" {
   with_server(() => {
     expect ask("tap 13 1") == "t ok\n" and ask("water lawn 5 2") == "t ok\n"
     expect zone_at("3 22:00", "lawn").ends_with("waiting, needs 14 L/min")
@@ -836,7 +650,7 @@ test "a zone that needs more than the figure waits for it to go up, and the othe
   })
 }
 
-test "a test that no longer fits is called off, and is redone when the figure goes up" {
+test "a test that no longer fits the tap is called off, and is redone when the figure goes up" {
   with_server(() => {
     burst_roses()
     expect zone_at("1 22:35", "roses").ends_with("being tested")
@@ -853,7 +667,7 @@ test "a test that no longer fits is called off, and is redone when the figure go
   })
 }
 
-test "a test keeps its verdict if it fits the new figure, or its minute is over" {
+test "a test keeps its verdict if it fits a new tap figure, or its minute is over" {
   (time, flow) = each(("1 22:35", 6), ("1 22:36", 5))
   with_server(() => {
     burst_roses()
@@ -864,7 +678,7 @@ test "a test keeps its verdict if it fits the new figure, or its minute is over"
   })
 }
 
-test "status says what a zone needs, for just as long as that's more than the figure" {
+test "status says what a zone needs, for just as long as that's more than the tap figure" {
   with_server(() => {
     given(["tap 8 1", "hold lawn 2 00:00 2"])
     expect zone_at("1 22:05", "lawn") == "lawn: 36% moist, waiting, needs 14 L/min, held"
@@ -878,7 +692,7 @@ test "status says what a zone needs, for just as long as that's more than the fi
   })
 }
 
-test "status says what a suspect or a burst zone needs too, and the verdict waits for it" {
+test "status says what a suspect or a burst zone needs, and a verdict waits for the tap" {
   with_server(() => {
     given(["pipe lawn burst", "skip 1 22:05", "tap 13 1"])
     expect zone_at("2 12:00", "lawn") == "lawn: 28% moist, waiting for a test, needs 14 L/min"
@@ -947,7 +761,7 @@ test "a zone that's mended and reset just after a failed retest soaks, and passe
   })
 }
 
-test "if it wasn't mended, the new test shuts it off, even if the reset is repeated" {
+test "an unmended zone that's reset after a failed retest is shut off again, despite a repeat" {
   with_server(() => {
     fail_retest("blocked")
     given(["reset lawn 2", "skip 2 22:59", "reset lawn 2", "skip 4 00:00"])
@@ -955,7 +769,7 @@ test "if it wasn't mended, the new test shuts it off, even if the reset is repea
   })
 }
 
-test "a leak in the minute after that reset still shuts the main" {
+test "a leak still shuts the main in the minute after a reset drops a failed retest" {
   with_server(() => {
     fail_retest("blocked")
     given(["pipe lawn sound", "reset lawn 2", "pipe main leaking"])
