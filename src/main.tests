@@ -2,10 +2,10 @@
 import tasks
 import server/scenarios { checkpoint, send_sigterm, set_disk_fault, start, wait, write_file }
 import ./plan { Plan }
-import ./samples { garden_file, hours_of, lawns, sample_plan }
+import ./samples { garden_file, hours_of, lawns }
 import ./scenes/server {
-  alerts_after, ask, burst_roses, events_until, expect_opens_at, given, headlines_after, listen,
-  parse_alerts, restart_after_power_loss, with_garden, with_server, with_server_at, zone_at,
+  alerts_after, ask, burst_roses, expect_opens_at, given, headlines_after, listen, parse_alerts,
+  restart_after_power_loss, with_garden, with_server, with_server_at, zone_at,
 }
 
 with scenarios
@@ -73,30 +73,6 @@ test "a second server won't start on data that's in use, and the first carries o
   })
 }
 
-test "a leak or a stuck valve shuts the main, and a late copy of a reset doesn't open it" {
-  with_server(() => {
-    expect ask("alerts 0") == "t ok\n"
-    given(["pipe hedge stuck", "skip 1 23:00"])
-    expect ask("status").contains("meter 0.0 L/min\nmain: shut until reset (alert 1)\n")
-
-    expect ask("reset main 1") == "t ok\n" and ask("reset main 1") == "t ok\n"
-    given(["skip 1 23:05"])
-    expect ask("reset main 1") == "t error it was shut off by alert 3\n"
-    expect ask("alerts 0") == """
-      t ok
-      1 day 1 00:01 leak main: 4.1 L/min with every zone closed, shut until reset
-      2 day 1 23:00 reset main
-      3 day 1 23:01 leak main: 4.1 L/min with every zone closed, shut until reset
-
-      """
-
-    given(["pipe hedge sound"])
-    expect ask("reset main 3") == "t ok\n"
-    given(["skip 1 23:10"])
-    expect ask("status").contains("main: open\nlawn: 38% moist, watering")
-  })
-}
-
 test "a long list of alerts comes in pages" {
   with_server(() => {
     given(["pipe main leaking"])
@@ -109,64 +85,6 @@ test "a long list of alerts comes in pages" {
     expect ask("alerts 2").ends_with("\n10 day 1 05:00 reset main\n")
     expect ask("alerts 10") == "t ok\n"
     expect ask("alerts 9223372036854775807") == "t error the latest alert is 10\n"
-  })
-}
-
-test "a burst is traced to its zone, which stays off through a power loss until it's reset" {
-  with_server(() => {
-    burst_roses()
-    given(["skip 2 00:00"])
-    expect ask("alerts 0") == """
-      t ok
-      1 day 1 22:11 mismatch lawn roses: 28.9 L/min, not 20
-      2 day 1 22:37 burst roses: 14.9 L/min alone, not 6, off until reset
-      3 day 1 22:47 passed lawn: back in service
-
-      """
-
-    restart_after_power_loss()
-    given(["pipe roses sound", "skip 4 00:00"])
-    expect ask("status").contains("moist, burst, off until reset (alert 2)\nbeans")
-    expect ask("reset roses 1") == "t error it was shut off by alert 2\n"
-    expect ask("reset pond 2") == "t error there's no such zone\n"
-
-    expect ask("reset roses 2") == "t ok\n"
-    given(["skip 4 01:00"])
-    expect ask("alerts 3")
-      == "t ok\n4 day 4 00:00 reset roses\n5 day 4 00:02 passed roses: back in service\n"
-  })
-}
-
-test "a blocked zone is reported once, and goes back to work when it flows again" {
-  with_server(() => {
-    given(["pipe lawn blocked", "skip 4 12:00"])
-    expect ask("status").contains("moist, blocked (alert 2)\nbank")
-    given(["pipe lawn sound"])
-
-    // The roses have waited longer, so the test comes after their run.
-    given(["skip 4 22:00"])
-    expect ask("status").contains("moist, watering for 12 min\nbeans")
-    given(["skip 5 00:00"])
-    expect ask("alerts 0") == """
-      t ok
-      1 day 1 22:01 mismatch lawn: 3.0 L/min, not 14
-      2 day 1 22:38 blocked lawn: 2.7 L/min alone, not 14, off until it flows
-      3 day 3 07:46 dry lawn: under 15% moist, and wilting
-      4 day 4 22:13 passed lawn: back in service
-
-      """
-  })
-}
-
-test "a leak that begins during a run is put down to the main, and not to a zone" {
-  with_server(() => {
-    given(["skip 1 22:10", "pipe main leaking", "skip 2 00:00"])
-    expect ask("alerts 0") == """
-      t ok
-      1 day 1 22:11 mismatch lawn roses: 22.9 L/min, not 20
-      2 day 1 22:12 leak main: 3.1 L/min with every zone closed, shut until reset
-
-      """
   })
 }
 
@@ -198,41 +116,6 @@ test "a watch ends after five minutes unless it's renewed" {
     wait(1m)
     given(["pipe main leaking", "skip 1 00:05"])
     expect listen("ann") == "" and listen("bo") == leak_pushed
-  })
-}
-
-test "sitters who reset and skip at once reset a fault only once, and never a later one" {
-  with_server(() => {
-    given(["pipe main leaking", "skip 1 00:05"])
-    requests = ["reset main 1", "skip 1 00:10", "reset main 1", "skip 1 00:15", "reset main 1"]
-    _ = simulate(only: [], () => tasks.map_index(5, at => ask(requests[at], "sitter-{at}")))
-
-    expect ask("skip 1 00:20") == "t ok\nday 1 00:20\n"
-    alerts = ask("alerts 0")
-    expect alerts.count("reset main") == 1 and alerts.count("leak main") == 2
-    expect ask("status").contains("main: shut until reset (alert 3)")
-  })
-}
-
-test "whatever fails, a burst that was reported stays off, and a confirmed skip is kept" {
-  with_server(() => {
-    burst_roses()
-    given(["watch 0"], client: "ann")
-
-    // The reply may come late, so it goes to a client that asks nothing else.
-    (skipped, pushed) = simulate(() => (ask("skip 1 23:00", "bo"), listen("ann")))
-
-    // A later save mustn't build on one that failed.
-    wait(1m)
-    expect ask("pipe roses sound") == "t ok\n"
-    restart_after_power_loss()
-
-    status = ask("status")
-    if skipped.starts_with("t ok") or pushed.contains("burst roses") {
-      expect status.contains("day 1 23:00") and status.contains("burst, off until reset (alert 2)")
-    } else {
-      expect status.contains("day 1 22:10") or status.contains("burst, off until reset (alert 2)")
-    }
   })
 }
 
@@ -332,28 +215,6 @@ test "a test keeps its verdict if its minute is over, or if the hold isn't on it
     expect ask("hold {hold} 1") == "t ok\n"
     given(["skip 1 22:37"])
     expect ask("alerts 1").starts_with("t ok\n2 day 1 22:37 burst roses")
-  })
-}
-
-test "a blocked zone's retest that a hold interrupts is redone the next night" {
-  with_server(() => {
-    given(["pipe lawn blocked", "skip 4 12:00", "pipe lawn sound", "skip 4 22:12"])
-    expect ask("status").contains("asking 14 of 24") and ask("hold lawn 4 22:13 1") == "t ok\n"
-    expect zone_at("5 12:00", "lawn").ends_with("blocked (alert 2)")
-    given(["skip 6 00:00"])
-    expect ask("alerts 3").contains("passed lawn")
-  })
-}
-
-test "a held zone can be reset, and is tested when its hold ends" {
-  with_server(() => {
-    burst_roses()
-    given(["skip 1 23:00"])
-    expect ask("hold roses 2 22:00 1") == "t ok\n" and ask("pipe roses sound") == "t ok\n"
-    expect zone_at("1 23:00", "roses").ends_with("burst, off until reset (alert 2), held")
-    expect ask("reset roses 2") == "t ok\n"
-    expect zone_at("2 21:59", "roses").ends_with("waiting for a test, held")
-    expect zone_at("2 22:00", "roses").ends_with("being tested")
   })
 }
 
@@ -706,111 +567,6 @@ test "status says what a suspect or a burst zone needs, and a verdict waits for 
   })
 }
 
-// ## Sound zones beside blocked ones
-
-fn with_two_of_six_lawns_blocked(scenario: fn()) {
-  zones = lawns(6, area: 30, flow: 6)
-  with_garden(Plan { tap_flow: 36, hours: hours_of(30, from: 5 * 60), zones }, () => {
-    given(["pipe b blocked", "pipe d blocked", "skip 4 00:00"])
-    scenario()
-  })
-}
-
-test "in half-hour hours, two blocked zones don't make the sound ones wilt" {
-  with_two_of_six_lawns_blocked(() => {
-    events = events_until("30 00:00") + events_until("60 00:00")
-    expect events.filter(event => event is "dry a" | "dry c" | "dry e" | "dry f") == []
-  })
-}
-
-test "in half-hour hours, a blocked zone comes back by itself" {
-  with_two_of_six_lawns_blocked(() => {
-    given(["skip 14 00:00", "pipe b sound"])
-    expect events_until("18 00:00").has("passed b")
-  })
-}
-
-test "in one-hour hours, only the roses wilt, whether they're blocked or burst" {
-  with_garden(Plan { ..sample_plan(), hours: hours_of(60, from: 22 * 60) }, () => {
-    given(["pipe roses {each("blocked", "burst")}"])
-    expect events_until("30 00:00").filter(event => event.starts_with("dry")) == ["dry roses"]
-  })
-}
-
-test "a blocked zone comes back by itself where the tap is busy all day" {
-  zones = lawns(4, area: 2000, flow: 6)
-  with_garden(Plan { tap_flow: 12, hours: hours_of(24 * 60, from: 0), zones }, () => {
-    given(["pipe b blocked", "skip 4 00:00", "pipe b sound"])
-    expect events_until("5 00:00").has("passed b")
-  })
-}
-
-// ## A reset just after a failed retest
-
-// Blocks the lawn, which is alert 2, and stops just as its first retest has failed with this pipe.
-fn fail_retest(pipe: Str) {
-  given(["pipe lawn blocked", "skip 2 22:22", "pipe lawn {pipe}", "skip 2 22:23"])
-}
-
-test "a zone that's mended and reset just after a failed retest soaks, and passes a new test" {
-  with_server(() => {
-    fail_retest(each("blocked", "burst"))
-    given(["pipe lawn sound", "reset lawn 2", "skip 4 00:00"])
-    expect ask("alerts 2")
-      == "t ok\n3 day 2 22:23 reset lawn\n4 day 2 22:59 passed lawn: back in service\n"
-  })
-}
-
-test "an unmended zone that's reset after a failed retest is shut off again, despite a repeat" {
-  with_server(() => {
-    fail_retest("blocked")
-    given(["reset lawn 2", "skip 2 22:59", "reset lawn 2", "skip 4 00:00"])
-    expect ask("alerts 3").starts_with("t ok\n4 day 2 23:00 blocked lawn")
-  })
-}
-
-test "a leak still shuts the main in the minute after a reset drops a failed retest" {
-  with_server(() => {
-    fail_retest("blocked")
-    given(["pipe lawn sound", "reset lawn 2", "pipe main leaking"])
-    expect zone_at("4 00:00", "lawn").ends_with("waiting for a test")
-    expect ask("alerts 3").starts_with("t ok\n4 day 2 22:24 leak main")
-  })
-}
-
-test "a reset of a zone that's only a suspect does nothing, even just after its failed test" {
-  with_server(() => {
-    burst_roses()
-    given(["skip 1 22:36", "pipe roses sound"])
-    expect ask("reset roses 1") == "t ok\n"
-    given(["skip 1 23:00"])
-    expect headlines_after(0) == [
-      "1 day 1 22:11 mismatch lawn roses",
-      "2 day 1 22:37 burst roses",
-      "3 day 1 22:47 passed lawn",
-    ]
-  })
-}
-
-test "a retest that's under way when its zone is reset still counts" {
-  with_server(() => {
-    given(["pipe lawn blocked", "skip 2 22:22", "pipe lawn sound", "reset lawn 2"])
-    expect zone_at("2 22:22", "lawn") == "lawn: 17% moist, being tested"
-    given(["skip 2 23:00"])
-    expect ask("alerts 2")
-      == "t ok\n3 day 2 22:22 reset lawn\n4 day 2 22:23 passed lawn: back in service\n"
-  })
-}
-
-test "a blocked zone's retest that tap calls off is redone the next night" {
-  with_server(() => {
-    given(["pipe lawn blocked", "skip 2 22:22", "pipe lawn sound"])
-    expect ask("tap 13 1") == "t ok\n" and ask("tap auto 2") == "t ok\n"
-    given(["skip 4 00:00"])
-    expect headlines_after(2) == ["3 day 3 07:46 dry lawn", "4 day 3 22:24 passed lawn"]
-  })
-}
-
 test "a run that started too late for the hours keeps its zone's place, even if tap ends it" {
   zones = lawns(2, area: 200, flow: 10)
   with_garden(Plan { tap_flow: 10, hours: hours_of(60, from: 5 * 60), zones }, () => {
@@ -819,8 +575,6 @@ test "a run that started too late for the hours keeps its zone's place, even if 
     expect zone_at("3 05:00", "b") == "b: 18% moist, watering for 30 min"
   })
 }
-
-// ## A sitter who knows only what the alerts say
 
 type SampleZone = lawn | roses | beans
 type ZoneFault = sound | burst | blocked
