@@ -128,4 +128,4 @@ That says nothing of timing. Reading the token's setting and accepting the right
 Generated gardens run through faults and orders under a referee, who also counts what's owed and limits every zone's wait, with hours as short as a minute. The real server runs on a simulated network and disk, with strangers, sitters who act at once, power losses, and a generated sitter who knows only what the alerts say. Each saved rule is broken on purpose. test/run.py runs the built server at its largest sizes.
 
 ## The code
-In src/, controller.stet decides each minute and has most of the claims, with zone, schedule, ground, meter and plan beneath it. garden.stet joins it to the made-up weather and plumbing, and state.stet saves that with the alerts, under the rules in lockouts.stet. orders.stet has the sitter's orders and their numbering. serve.stet takes the datagrams, with protocol, commands, report and watchers. The claims in main.stet say which functions may reset, run a command or send.
+In src/, controller.stet decides each minute and has most of the claims, with zone, schedule, ground, meter and plan beneath it. garden.stet joins it to the made-up weather and plumbing, and state.stet saves that with the alerts, under the rules in saved_rules.stet. orders.stet has the sitter's orders and their numbering. serve.stet takes the datagrams, with protocol, commands, report and watchers. The claims in main.stet say which functions may reset, run a command or send.

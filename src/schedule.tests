@@ -70,11 +70,11 @@ test "a blocked zone is left for 12 hours after its last test" {
   expect next([blocked], minute: now - 1) is none and next([blocked]) == :test(0)
 }
 
-test "a run that the hours cut short keeps its zone's place, but not twice in a row" {
+test "a run that starts too late for the hours keeps its zone's place, but not twice in a row" {
   var zone = dry_zone(7, 100)
-  zone.open(600, will_be_cut_short: true)
+  zone.open(600, starts_too_late: true)
   expect next([dry_zone(7, 500), zone]) == :run(1, 20)
-  zone.open(700, will_be_cut_short: each(true, false))
+  zone.open(700, starts_too_late: each(true, false))
   expect next([dry_zone(7, 650), zone]) == :run(0, 20)
 }
 

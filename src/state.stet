@@ -4,7 +4,7 @@ import server/store
 import ./alerts { AlertNumber, Alerts }
 import ./calendar { Minute }
 import ./garden { Garden }
-import ./lockouts
+import ./saved_rules
 import ./orders { LatestOrder, Order, OrderNumber }
 import ./plan { Plan }
 import ./plumbing { Pipe }
@@ -32,36 +32,39 @@ pub State is saved_state.Stored {
     kept_garden = tx.keeps_rule(
       "the garden carries on from where it was",
       after.planted is some(garden)
-        and lockouts.carries_on(old_garden.controller, garden.controller),
+        and saved_rules.carries_on(old_garden.controller, garden.controller),
     )
     proved require kept_garden
 
     new_garden = after.planted else return
-    was = old_garden.controller
-    now = new_garden.controller
+    old_controller = old_garden.controller
+    new_controller = new_garden.controller
     reset = after.alerts.reset_since(before.alerts)
     kept_off = tx.keeps_rule(
       "a burst zone stays off until it's reset",
-      lockouts.keeps_bursts_off(was, now, reset),
+      saved_rules.keeps_bursts_off(old_controller, new_controller, reset),
     )
     proved require kept_off
 
     kept_shut = tx.keeps_rule(
       "the main stays shut until it's reset",
-      lockouts.keeps_main_shut(was, now, reset),
+      saved_rules.keeps_main_shut(old_controller, new_controller, reset),
     )
     proved require kept_shut
 
     kept_told = tx.keeps_rule(
       "whatever is shut off is reported",
-      lockouts.reports_shut_offs(was, now, before.alerts.latest, after.alerts),
+      saved_rules.reports_shut_offs(
+        old_controller, new_controller, before.alerts.latest, after.alerts,
+      ),
     )
     proved require kept_told
 
     kept_orders = tx.keeps_rule(
       "orders change only with the next number",
       after.latest_order.number - 1 == before.latest_order.number
-        or (after.latest_order == before.latest_order and lockouts.keeps_orders(was, now)),
+        or (after.latest_order == before.latest_order
+          and saved_rules.keeps_orders(old_controller, new_controller)),
     )
     proved require kept_orders
   }
@@ -98,11 +101,11 @@ pub fn State.pass_minutes(edit self, count: Int) {
   spec was = garden.controller
   for _ in 0..count {
     invariant @alerts.follows(old @alerts)
-    invariant lockouts.carries_on(was, garden.controller)
-    invariant lockouts.keeps_bursts_off(was, garden.controller, none)
-    invariant lockouts.keeps_main_shut(was, garden.controller, none)
-    invariant lockouts.keeps_orders(was, garden.controller)
-    invariant lockouts.reports_shut_offs(was, garden.controller, old @alerts.latest, @alerts)
+    invariant saved_rules.carries_on(was, garden.controller)
+    invariant saved_rules.keeps_bursts_off(was, garden.controller, none)
+    invariant saved_rules.keeps_main_shut(was, garden.controller, none)
+    invariant saved_rules.keeps_orders(was, garden.controller)
+    invariant saved_rules.reports_shut_offs(was, garden.controller, old @alerts.latest, @alerts)
 
     garden.pass_minute(edit @alerts)
   }

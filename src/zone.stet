@@ -93,11 +93,11 @@ pub fn Zone.is_due_for_test(self, supply: Flow, now: Minute) -> Bool {
 // Zones line up for the tap by when their last turn ended.
 pub fn Zone.place(self) -> Minute { @kept_place else @run_ends }
 
-// A run that the hours will cut short doesn't use up the zone's turn, or the same zone could be
-// left with the last minute of every night. The run after it always does, since the hours may be
-// too short for a whole one.
-pub fn Zone.open(edit self, until: Minute, will_be_cut_short: Bool) {
-  @kept_place = if will_be_cut_short and @kept_place is none { @run_ends } else { none }
+// A run that starts too late to finish within the hours doesn't use up the zone's turn, or the same
+// zone could be left with the last minute of every night. The run after it always does, since the
+// hours may be too short for a whole one.
+pub fn Zone.open(edit self, until: Minute, starts_too_late: Bool) {
+  @kept_place = if starts_too_late and @kept_place is none { @run_ends } else { none }
   @run_ends = until
 }
 

@@ -27,13 +27,13 @@ fn Controller.open_next(edit self) {
 
   match schedule.next_opening(@zones, @hours, @supply(), @now) {
     some(:test(at)) => {
-      @zones[at].open(@now + 1, will_be_cut_short: false)
+      @zones[at].open(@now + 1, starts_too_late: false)
       @stage = :testing(at)
     }
     some(:run(at, minutes)) => {
       proof plan.shorter_run_fits(@zones[at].plan, minutes)
-      will_be_cut_short = @hours.room_for(calendar.time_of(@now), minutes) < minutes
-      @zones[at].open(@now + minutes, will_be_cut_short)
+      starts_too_late = @hours.room_for(calendar.time_of(@now), minutes) < minutes
+      @zones[at].open(@now + minutes, starts_too_late)
     }
     none => {}
   }
@@ -105,15 +105,15 @@ spec fn Controller.puts_suspects_first(self, before: [Zone]) -> Bool {
   }
 }
 
-// A run or a test sends its zone to the back of the line. One that the hours cut short leaves it
-// where it was, but never twice in a row.
+// A run or a test sends its zone to the back of the line. A run that starts too late to finish
+// within the hours leaves it where it was, whatever ends that run, but never twice in a row.
 spec fn moves_back(before: Zone, after: Zone, hours: Hours, now: Int) -> Bool {
   if after.run_ends <= before.run_ends {
     return after.place() == (before.kept_place else after.run_ends)
   }
 
   minutes_left = (hours.until - now).floor_mod(24 * 60)
-  is_cut_short = hours.from != hours.until and after.run_ends - now > minutes_left
-  keeps_place = is_cut_short and before.kept_place is none
+  starts_too_late = hours.from != hours.until and after.run_ends - now > minutes_left
+  keeps_place = starts_too_late and before.kept_place is none
   after.place() == if keeps_place { before.run_ends } else { after.run_ends }
 }
