@@ -4,11 +4,11 @@ import server/store
 import ./alerts { AlertNumber, Alerts }
 import ./calendar { Minute }
 import ./garden { Garden }
-import ./saved_rules
 import ./orders { LatestOrder, Order, OrderNumber }
 import ./plan { Plan }
 import ./plumbing { Pipe }
 import ./refusal { Refusal }
+import ./saved_rules
 
 // Other changes wait for a skip, so it has to be quick. A hold has the same limit.
 const max_days_ahead = 30
@@ -97,7 +97,7 @@ pub fn State.set_main_leaking(edit self, is_leaking: Bool) {
 }
 
 pub fn State.pass_minutes(edit self, count: Int) {
-  edit garden = @planted else panic("main plants the garden")
+  edit garden = @garden_to_edit()
   spec was = garden.controller
   for _ in 0..count {
     invariant @alerts.follows(old @alerts)
@@ -132,7 +132,7 @@ pub fn State.reset(edit self, valve: Str, answered: AlertNumber) {
     }
   }
 
-  edit garden = @planted else panic("main plants the garden")
+  edit garden = @garden_to_edit()
   if valve == "main" {
     garden.controller.reset_main(answered, edit @alerts)
   } else {
