@@ -14,7 +14,7 @@ import ./alerts { AlertNumber, Alerts, Event }
 import ./calendar { Minute }
 import ./meter { Fault, Reading }
 import ./orders { Level, MinutesOwed }
-import ./plan { Flow, Hours, Plan }
+import ./plan { Flow, Hours, Plan, main_valve_name }
 import ./refusal { Refusal }
 import ./schedule { is_ready, is_ready_for_water }
 import ./weather { Weather }

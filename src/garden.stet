@@ -39,7 +39,7 @@ pub spec fn Garden.obeys(self, before: Garden, order: Order) -> Bool {
 
 spec fn Garden.is_named(self, at: Int, order: Order) -> Bool {
   match order {
-    :hold("main", _) => true
+    :hold(orders.every_zone, _) => true
     :tap(_) => false
     :water(name, _) | :hold(name, _) | :keep(name, _) =>
       @controller.zones.find_where(zone => zone.plan.name == name) is some(named) and named == at
@@ -51,7 +51,7 @@ pub fn Garden.carry_out(edit self, order: Order) {
 
   match order {
     :water(zone, minutes) => @controller.water(@zone_called(zone), minutes)
-    :hold("main", until) => for at in 0..@controller.zones.size {
+    :hold(orders.every_zone, until) => for at in 0..@controller.zones.size {
       invariant every other, zone in old @controller.zones {
         @controller.zones[other]
           == if other < at { zone.under(order, @controller.now) } else { zone }

@@ -1,14 +1,19 @@
 // The sitter's orders. Datagrams come late or twice, so each order carries the next number.
 import ./calendar { Minute }
-import ./plan { Flow }
+import ./plan { Flow, main_valve_name }
 import ./refusal { Refusal }
 
 pub type OrderNumber = Int where it >= 0
 pub type MinutesOwed = Int where 0 <= it <= 600
 pub type Level = Int where 20 <= it <= 95  // percent moist
 
-// A hold on "main" is one on every zone, and a level of none is the plants' own. A flow of none is
-// the garden file's.
+// A hold on this is one on every zone, and leaves the main valve itself alone.
+pub const every_zone = main_valve_name
+
+// Saved orders and alerts hold both names as text, so neither can change.
+claim every_zone == "main" and main_valve_name == "main"
+
+// A level of none is the plants' own, and a flow of none is the garden file's.
 pub type Order =
   | water(zone: Text, minutes: MinutesOwed)
   | hold(valve: Text, until: Minute)

@@ -5,6 +5,9 @@ import ./calendar { TimeOfDay }
 // A status report has a line for each zone, and has to fit in a datagram.
 pub const max_zones = 64
 
+// What commands and alerts call the main valve, so no zone can be called this.
+pub const main_valve_name = "main"
+
 pub type Flow = Int where 1 <= it <= 1000    // litres a minute
 pub type Area = Int where 1 <= it <= 10_000  // square metres
 pub type Name = Text where is_name(it), "must be 1 to 24 of a-z, 0-9 and -, and can't be main"
@@ -60,10 +63,9 @@ pub fn Hours.room_for(self, start: TimeOfDay, minutes: Int) -> Int {
   min(minutes, (@until - start).floor_mod(calendar.minutes_per_day))
 }
 
-// In a command, "main" stands for the main valve.
 fn is_name(text: Str) -> Bool {
   1 <= text.size <= 24
-    and text != "main"
+    and text != main_valve_name
     and text.bytes.all(byte => byte is 'a'..='z' | '0'..='9' | '-')
 }
 

@@ -67,8 +67,8 @@ fn parse_command(words: [Str]) -> Command? {
     ["tap", "auto", number] => numbered(:tap(none), number)
     ["tap", flow, number] => numbered(:tap(try Flow.of(try flow.parse_digits(10))), number)
     ["skip", day, time] => :skip(try calendar.parse_minute(day, time))
-    ["pipe", "main", "leaking"] => :set_main_leaking(true)
-    ["pipe", "main", "sound"] => :set_main_leaking(false)
+    ["pipe", plan.main_valve_name, "leaking"] => :set_main_leaking(true)
+    ["pipe", plan.main_valve_name, "sound"] => :set_main_leaking(false)
     ["pipe", zone, pipe] => :set_pipe(zone, try Pipe.from_name(pipe))
     else => none
   }

@@ -4,7 +4,7 @@ import ./alerts { Alerts }
 import ./calendar { minutes_per_day }
 import ./garden { Garden }
 import ./meter
-import ./orders { Level, MinutesOwed }
+import ./orders { Level, MinutesOwed, every_zone }
 import ./plan { Flow, Hours, Plan }
 import ./plumbing { Pipe }
 import ./zone { Zone }
@@ -245,7 +245,7 @@ pub fn Referee.hold(edit self, only: Size?, minutes: u8) {
     if minutes > 0 and @garden.controller.zones[at].is_open(now) { record.last_open = now - 1 }
   }
 
-  @garden.carry_out(:hold(only.map(at => @name_of(at)) else "main", now + minutes))
+  @garden.carry_out(:hold(only.map(at => @name_of(at)) else every_zone, now + minutes))
 }
 
 pub fn Referee.keep(edit self, at: Size, level: Level?) {

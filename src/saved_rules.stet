@@ -2,6 +2,7 @@
 // controller's claims are about its own methods, so they can't stop other code from replacing it.
 import ./alerts { Alerts }
 import ./controller { Controller }
+import ./plan { main_valve_name }
 
 // The garden is the same one, its clock hasn't gone back, and no zone's last run is forgotten.
 pub fn carries_on(before: Controller, after: Controller) -> Bool {
@@ -27,7 +28,7 @@ pub fn keeps_bursts_off(before: Controller, after: Controller, reset: Text?) -> 
 pub fn keeps_main_shut(before: Controller, after: Controller, reset: Text?) -> Bool {
   before.main_valve is :open
     or after.main_valve == before.main_valve
-    or (after.main_valve is :open and reset is some(name) and name == "main")
+    or (after.main_valve is :open and reset is some(name) and name == main_valve_name)
 }
 
 pub fn keeps_orders(before: Controller, after: Controller) -> Bool {

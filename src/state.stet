@@ -5,7 +5,7 @@ import ./alerts { AlertNumber, Alerts }
 import ./calendar { Minute }
 import ./garden { Garden }
 import ./orders { LatestOrder, Order, OrderNumber }
-import ./plan { Plan }
+import ./plan { Plan, main_valve_name }
 import ./plumbing { Pipe }
 import ./refusal { Refusal }
 import ./saved_rules
@@ -114,7 +114,7 @@ pub fn State.pass_minutes(edit self, count: Int) {
 pub fn State.reset(edit self, valve: Str, answered: AlertNumber) {
   // It resets just the valve that's named, and always does if the alert is the right one.
   claim if old @planted is some(before) and @planted is some(after) {
-    if valve == "main" and before.controller.main_valve == :shut(answered) {
+    if valve == main_valve_name and before.controller.main_valve == :shut(answered) {
       succeeds and after.controller.main_valve is :open
     } else {
       after.controller.main_valve == before.controller.main_valve
@@ -133,7 +133,7 @@ pub fn State.reset(edit self, valve: Str, answered: AlertNumber) {
   }
 
   edit garden = @garden_to_edit()
-  if valve == "main" {
+  if valve == main_valve_name {
     garden.controller.reset_main(answered, edit @alerts)
   } else {
     garden.controller.reset_zone(garden.zone_called(valve), answered, edit @alerts)

@@ -39,11 +39,11 @@ pub fn Controller.reset_main(edit self, answered: AlertNumber, edit alerts: Aler
   claim fails == (old @main_valve is :shut(current) and current != answered)
   claim alerts.follows(old alerts)
   claim if old @main_valve == :shut(answered) {
-    alerts.news(old alerts) is some(:reset(valve)) and valve == "main"
+    alerts.news(old alerts) is some(:reset(valve)) and valve == main_valve_name
   }
 
   :shut(current) = @main_valve else return
   if answered != current { fail Refusal.wrong_alert(current) }
   @main_valve = :open
-  _ = alerts.raise(@now, :reset("main"))
+  _ = alerts.raise(@now, :reset(main_valve_name))
 }
