@@ -20,6 +20,7 @@ pub fn next_opening(zones: [Zone], hours: Hours, supply: Flow, now: Minute) -> O
 
   spec do_retests_count = demand(zones, now) == 0 or hours.from == hours.until
 
+  // A test has the tap to itself, and a retest is first in line.
   claim if result is some(:test(at)) {
     at < zones.size
       and is_ready(zones[at], supply, now)
@@ -28,6 +29,7 @@ pub fn next_opening(zones: [Zone], hours: Hours, supply: Flow, now: Minute) -> O
       and (zones[at].health is :suspect or has_waited_longest(zones[at], zones, supply, now))
   }
 
+  // Nothing goes ahead of a suspect.
   claim if has_ready_suspect {
     if demand(zones, now) == 0 {
       result is some(:test(at)) and zones[at].health is :suspect
@@ -36,6 +38,7 @@ pub fn next_opening(zones: [Zone], hours: Hours, supply: Flow, now: Minute) -> O
     }
   }
 
+  // A run fits the tap, and its length suits the zone.
   claim if result is some(:run(at, minutes)) {
     at < zones.size
       and is_ready_for_water(zones[at], supply, now)
